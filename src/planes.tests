@@ -1,0 +1,33 @@
+import ./angles { CompassPoint }
+
+fn struck(strike: Bearing, dip: Acute, toward: CompassPoint) -> Text {
+  "{Plane.from_strike(strike, dip, toward.bearing)}"
+}
+
+test "either end of the strike gives the same plane" {
+  expect struck(each(30, 210), 45, each(:se, :e, :ese)) == "45/120"
+  expect struck(each(30, 210), 45, each(:nw, :w)) == "45/300"
+}
+
+test "a plane can dip to the north, or just either side of it" {
+  expect struck(each(90, 270), 5, :n) == "05/000"
+  expect struck(89.99, 5, :n) == "05/359.99"
+  expect struck(270.01, 5, :n) == "05/000.01"
+}
+
+test "letters that are nearer to the strike than to the dip are refused" {
+  expect struck(45, each(0, 45, 90), each(:ne, :sw)) fails :along_strike
+  expect struck(30, 45, each(:ne, :sw, :n, :s)) fails :along_strike
+  expect struck(each(359, 0, 1), 45, each(:n, :s)) fails :along_strike
+}
+
+test "letters that are halfway between still pick a side" {
+  expect struck(45, 60, each(:e, :s)) == "60/135"
+  expect struck(44.99, 60, :s) fails :along_strike
+}
+
+test "only flat and vertical planes can do without letters" {
+  expect "{Plane.from_strike(30, 0, none)}" == "00/000"
+  expect "{Plane.from_strike(each(30, 210), 90, none)}" == "90/120"
+  expect Plane.from_strike(30, each(0.01, 89.99), none) fails :no_side
+}
