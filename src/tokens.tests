@@ -1,0 +1,36 @@
+fn listed(text: Str) -> Text {
+  var tokens = Tokens(text, 1), found = List<Text>()
+  while tokens.current.kind is not :end {
+    found.push("{tokens.current.text}@{tokens.current.column}")
+    tokens.advance()
+  }
+
+  found.join(" ")
+}
+
+test "numbers, words and symbols need no spaces between them" {
+  expect listed("N30.5E/45se") == "N@1 30.5@2 E@6 /@7 45@8 se@10"
+}
+
+test "a degree sign, a tab and a no-break space are one column each" {
+  expect listed("\t30°\u{a0}45ºSE →1") == "30@2 45@6 SE@9 →@12 1@13"
+}
+
+test "the end has a column too" {
+  var tokens = Tokens("n", 5)
+  expect tokens.peek() == Token { kind: :end, text: "", column: 6 }
+  expect not tokens.eat("S")
+  expect tokens.eat("N")
+  expect tokens.current.kind == :end
+}
+
+test "every token is at its column" (text: Text) {
+  chars = text.char_list()
+  var tokens = Tokens(text, 1)
+  while tokens.current.kind is not :end {
+    expect chars[tokens.current.column - 1..].starts_with(tokens.current.text.char_list())
+    tokens.advance()
+  }
+
+  expect tokens.current.column == chars.size + 1
+}
