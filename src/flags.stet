@@ -1,0 +1,47 @@
+// What can be wrong with an entry, and how it's worded.
+import ./angles { Bearing, CompassPoint, written }
+
+pub data Flag { column: Int, problem: Problem }
+
+pub type Problem =
+  | unexpected(wanted: Wanted, found: Text?)  // `found` is none at the end of the entry.
+  | too_precise
+  | bearing_too_large
+  | above_right_angle(Quantity)
+  | three_digits(Quantity)
+  | no_side
+  | letters_after_bearing
+  | along_strike(strike: Bearing, toward: CompassPoint)
+
+pub table Wanted | phrase: Str {
+  bearing        | "a bearing such as 030 or N30E"
+  number         | "a number"
+  side           | "E or W"
+  compass_point  | "compass letters such as SE"
+  end            | "the end of the entry"
+}
+
+pub table Quantity | phrase: Str {
+  dip              | "a dip"
+  quadrant_angle   | "the angle in a quadrant bearing"
+}
+
+pub fn Problem.message(self) -> Text {
+  match self {
+    :unexpected(wanted, some(found)) => "expected {wanted.phrase}, but found \"{found}\""
+    :unexpected(wanted, none) => "expected {wanted.phrase}, but the entry ends here"
+    :too_precise => "an angle can have at most two decimal places"
+    :bearing_too_large => "a bearing can't be more than 360°"
+    :above_right_angle(quantity) => "{quantity.phrase} can't be more than 90°"
+    :three_digits(quantity) => "expected {quantity.phrase}, but three digits make this a bearing"
+    :no_side => "which way does it dip? Add compass letters, as in 030 45SE, "
+      + "or write dip/bearing, as in 45/120"
+    :letters_after_bearing => "dip/bearing takes no compass letters. "
+      + "If the first number is a strike, give it three digits, as in 030/45SE"
+    :along_strike(strike, toward) => {
+      one_way = angles.axis(angles.turn(strike, 90))
+      "a plane can't dip along its own strike: this one must dip toward {written(one_way, 3)} "
+        + "or {written(angles.turn(one_way, 180), 3)}, not {toward.name.upper_ascii()}"
+    }
+  }
+}

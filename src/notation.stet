@@ -1,0 +1,115 @@
+// The grammar of a measurement. Each function fails with a Flag at the first mistake that it meets.
+//
+//   plane   = "flat" | "horizontal" | dip "/" bearing | bearing ["/" | ","] dip [compass point]
+//   bearing = number | ("N" | "S") number ("E" | "W")
+//
+// Before a slash, one or two digits are a dip, and three are a strike.
+import ./angles { Acute, Bearing, CompassPoint, Degrees, Pole, Side }
+import ./flags { Flag, Problem, Quantity, Wanted }
+import ./planes { Plane }
+import ./tokens { Token, Tokens }
+
+fn flag(token: Token, take problem: Problem) -> Flag { Flag { column: token.column, problem } }
+
+fn unexpected(token: Token, wanted: Wanted) -> Flag {
+  flag(token, :unexpected(wanted, if token.kind is :end { none } else { token.text }))
+}
+
+// Whether it's a number with at most two digits before its point.
+fn is_short_number(token: Token) -> Bool {
+  token.kind is :number and token.text.cut('.').0.size <= 2
+}
+
+fn compass_point(token: Token) -> CompassPoint? { CompassPoint.from_name(token.text.lower_ascii()) }
+
+// Returns none for a number that's too large to hold, so that the caller can name its own limit.
+fn number(token: Token) -> Degrees? {
+  if token.kind is not :number or token.text == "." or token.text.count(".") > 1 {
+    fail unexpected(token, :number)
+  }
+
+  if token.text.cut('.').1 is some(places)
+      and places.size > 2
+      and places.bytes[2..].any(digit => digit != '0') {
+    fail flag(token, :too_precise)
+  }
+
+  Degrees.read(token.text)
+}
+
+// Three digits are refused even where the value would fit, because they mean that a bearing and a
+// slope have changed places.
+fn read_acute(edit input: Tokens, quantity: Quantity) -> Acute {
+  token = input.current
+  angle = number(token) else fail flag(token, :above_right_angle(quantity))
+  acute = Acute.of(angle) else fail flag(token, :above_right_angle(quantity))
+  if quantity is not :quadrant_angle and not is_short_number(token) {
+    fail flag(token, :three_digits(quantity))
+  }
+
+  input.advance()
+  acute
+}
+
+fn read_quadrant(edit input: Tokens, pole: Pole) -> Bearing {
+  angle = read_acute(edit input, :quadrant_angle)
+  if input.eat("E") { return angles.from_quadrant(pole, angle, :east) }
+  if input.eat("W") { return angles.from_quadrant(pole, angle, :west) }
+  fail unexpected(input.current, :side)
+}
+
+fn read_bearing(edit input: Tokens) -> Bearing {
+  if input.eat("N") { return read_quadrant(edit input, :north) }
+  if input.eat("S") { return read_quadrant(edit input, :south) }
+
+  token = input.current
+  if token.kind is not :number { fail unexpected(token, :bearing) }
+  angle = number(token) else fail flag(token, :bearing_too_large)
+  if angle > 360 { fail flag(token, :bearing_too_large) }
+  input.advance()
+  angles.turn(0, angle)
+}
+
+fn skip_separator(edit input: Tokens) { _ = input.eat("/") or input.eat(",") }
+
+fn read_dip_and_bearing(edit input: Tokens) -> Plane {
+  dip = read_acute(edit input, :dip)
+  skip_separator(edit input)
+  direction = read_bearing(edit input)
+  if compass_point(input.current) is not none { fail flag(input.current, :letters_after_bearing) }
+  Plane(dip, direction)
+}
+
+fn read_strike_and_dip(edit input: Tokens) -> Plane {
+  strike = read_bearing(edit input)
+  skip_separator(edit input)
+  dip = read_acute(edit input, :dip)
+
+  letters = input.current
+  toward = compass_point(letters) else {
+    if letters.kind is :word { fail unexpected(letters, :compass_point) }
+    return Plane.from_strike(strike, dip, none) catch _ { fail flag(letters, :no_side) }
+  }
+
+  input.advance()
+  Plane.from_strike(strike, dip, toward.bearing) catch _ {
+    fail flag(letters, :along_strike(strike, toward))
+  }
+}
+
+fn read_plane(edit input: Tokens) -> Plane {
+  if input.eat("flat") or input.eat("horizontal") { return Plane(0, 0) }
+  if is_short_number(input.current) and input.peek().spells("/") {
+    return read_dip_and_bearing(edit input)
+  }
+
+  read_strike_and_dip(edit input)
+}
+
+// `column` is where the text starts in its line.
+pub fn parse(text: Str, column: Int = 1) -> Plane {
+  var input = Tokens(text, column)
+  plane = read_plane(edit input)
+  if input.current.kind is not :end { fail unexpected(input.current, :end) }
+  plane
+}

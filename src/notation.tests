@@ -1,0 +1,97 @@
+// Returns the measurement in the output convention, or else the flag's column and message.
+fn converted(text: Str) -> Text {
+  measurement = parse(text) catch flag { return "{flag.column}: {flag.problem.message()}" }
+  "{measurement}"
+}
+
+test "the spec's plane, however it's written" {
+  expect converted(each("N30E 45SE", "030 45SE", "45/120")) == "45/120"
+  expect converted(each("S30W 45SE", "210 45E", "30 45 ese", "45/S60E", "45.0 / 120.000"))
+    == "45/120"
+  expect converted(each("n 30° e, 45° se", "N30E/45SE", "030/45SE", "N030E45SE")) == "45/120"
+}
+
+test "north has one spelling" {
+  expect converted(each("N0E 20E", "N0W 20E", "S0E 20E", "000 20E", "360 20E", "180 20E"))
+    == "20/090"
+  expect converted(each("N90E 20N", "S90W 20N", "270 20N", "20/0", "20/360", "20/N0W")) == "20/000"
+  expect converted(each("N89.9E 20N", "269.9 20N", "20/359.9", "20/N.1W")) == "20/359.9"
+}
+
+test "flat and vertical planes have one spelling" {
+  expect converted(each("flat", "Horizontal", "0/215", "030 0", "N30E 00NW")) == "00/000"
+  expect converted(each("N30E 90", "210/90", "030 90NW", "030 90SE", "90/300")) == "90/120"
+  expect converted(each("090 90", "90/180", "90/360")) == "90/000"
+}
+
+test "a dip along the strike is flagged at its letters" {
+  reason = "a plane can't dip along its own strike: this one must dip toward"
+  expect converted(each("N30E 45NE", "S30W 45ne", "030° 45NE")) == "8: {reason} 120 or 300, not NE"
+  expect converted(each("360 90 S", "N0W 0  S")) == "8: {reason} 090 or 270, not S"
+}
+
+test "a form that could mean two planes isn't guessed at" {
+  expect converted(each("030 45", "030/45", "120/45")).starts_with("7: which way does it dip?")
+  expect converted("30/80E").starts_with("6: dip/bearing takes no compass letters")
+  expect converted("045/090") == "5: expected a dip, but three digits make this a bearing"
+}
+
+test "a number that's out of range isn't wrapped or rounded" {
+  huge = "9".repeat(40)
+  expect converted(each("45/360.01", "45/{huge}")) == "4: a bearing can't be more than 360°"
+  expect converted(each("030 90.01SE", "030 {huge}SE")) == "5: a dip can't be more than 90°"
+  expect converted("91/120") == "1: a dip can't be more than 90°"
+  expect converted("N91E 45S") == "2: the angle in a quadrant bearing can't be more than 90°"
+  expect converted(each("45/120.001", "45/.0010"))
+    == "4: an angle can have at most two decimal places"
+}
+
+test "zeros after the second decimal place lose nothing" {
+  expect converted(".500/120.2500") == "00.5/120.25"
+}
+
+test "a mistake in the grammar says what was expected" {
+  expect converted("E30N 45SE") == `1: expected a bearing such as 030 or N30E, but found "E"`
+  expect converted("N30 45SE") == `5: expected E or W, but found "45"`
+  expect converted("N30E") == "5: expected a number, but the entry ends here"
+  expect converted("030 -45SE") == `5: expected a number, but found "-"`
+  expect converted("45/1.2.3") == `4: expected a number, but found "1.2.3"`
+  expect converted("45/.") == `4: expected a number, but found "."`
+  expect converted("030 45ES") == `7: expected compass letters such as SE, but found "ES"`
+  expect converted("45/120 7") == `8: expected the end of the entry, but found "7"`
+}
+
+// These write the notations in their own way, in hundredths of a degree, and not with src/angles.
+fn decimal(units: Int) -> Text { "{units / 100}.{(units % 100).zero_pad(2)}" }
+
+fn azimuth_style(units: Int) -> Text { decimal(units).pad_start(6, '0') }
+
+fn quadrant_style(units: Int) -> Text {
+  if units <= 9000 { return "N{decimal(units)}E" }
+  if units <= 18_000 { return "S{decimal(18_000 - units)}E" }
+  if units <= 27_000 { return "S{decimal(units - 18_000)}W" }
+  "N{decimal(36_000 - units)}W"
+}
+
+fn quarter(units: Int) -> Str { ["NE", "SE", "SW", "NW"][units / 9000] }
+
+fn expect_notations_agree(dip: Acute, direction: Bearing) {
+  plane = Plane(dip, direction)
+  slope = decimal(dip.units)
+  expect parse("{plane}") == plane
+  expect parse("{slope}/{quadrant_style(direction.units)}") == plane
+  for strike in [(direction.units + 9000) % 36_000, (direction.units + 27_000) % 36_000] {
+    expect parse("{azimuth_style(strike)} {slope}{quarter(direction.units)}") == plane
+    expect parse("{quadrant_style(strike)} {slope}{quarter(direction.units)}") == plane
+  }
+}
+
+test "every notation of a plane reads the same" (dip: Acute, direction: Bearing) {
+  expect_notations_agree(dip, direction)
+}
+
+test "the notations agree at every bearing" {
+  for units in 0..36_000 {
+    expect_notations_agree(Degrees.units(units % 9001), Degrees.units(units))
+  }
+}
