@@ -4,6 +4,8 @@ import ./angles { Bearing, CompassPoint, written }
 pub data Flag { column: Int, problem: Problem }
 
 pub type Problem =
+  | not_utf8
+  | control_character
   | unexpected(wanted: Wanted, found: Text?)  // `found` is none at the end of the entry.
   | too_precise
   | bearing_too_large
@@ -28,6 +30,8 @@ pub table Quantity | phrase: Str {
 
 pub fn Problem.message(self) -> Text {
   match self {
+    :not_utf8 => "this isn't UTF-8 text"
+    :control_character => "there's a control character here"
     :unexpected(wanted, some(found)) => "expected {wanted.phrase}, but found \"{found}\""
     :unexpected(wanted, none) => "expected {wanted.phrase}, but the entry ends here"
     :too_precise => "an angle can have at most two decimal places"

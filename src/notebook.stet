@@ -1,0 +1,42 @@
+// Rewrites one line of a notebook. Lines don't depend on each other.
+import ./flags { Flag }
+import ./notation
+
+// `text` has no line ending. It's bytes, because a line that isn't UTF-8 is kept as it was.
+pub data Rewritten { text: List<u8>, flags: List<Flag> = [] }
+
+// A flagged line starts with this, so that it can't be taken for a good one. It's skipped when it's
+// read, so a geologist can mend the output and run it through again.
+const mark = "! "
+const mark_chars = ascii_set("! \t")
+
+// Control characters are refused so that a file with bare CRs can't pass for a single line.
+fn plain_text(line: [u8], first_column: Int) -> Str {
+  var at = 0, column = first_column
+  while at < line.size {
+    (char, size) = line.decode_char(at) else fail Flag { column, problem: :not_utf8 }
+    if char < ' ' and char != '\t' { fail Flag { column, problem: :control_character } }
+    at += size
+    column += 1
+  }
+
+  line.utf8() else panic("every character was decoded")
+}
+
+fn convert(line: [u8], column: Int) -> Rewritten {
+  text = plain_text(line, column)
+  if text.is_empty() { return Rewritten { text: [] } }
+  Rewritten { text: concat(["{notation.parse(text, column)}"]) }
+}
+
+pub fn rewrite(line: [u8]) -> Rewritten {
+  trimmed = line.trim_end()
+  start = trimmed.skip(0, mark_chars)
+  unmarked = trimmed[start..]
+  converted = convert(unmarked, start + 1) catch flag {
+    Rewritten { text: unmarked, flags: [flag] }
+  }
+
+  if converted.flags.is_empty() { return converted }
+  Rewritten { ..converted, text: concat([mark, converted.text]) }
+}
