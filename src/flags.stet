@@ -1,5 +1,5 @@
 // What can be wrong with an entry, and how it's worded.
-import ./angles { Bearing, CompassPoint, written }
+import ./angles { Acute, Bearing, CompassPoint, written }
 
 pub data Flag { column: Int, problem: Problem }
 
@@ -14,17 +14,20 @@ pub type Problem =
   | no_side
   | letters_after_bearing
   | along_strike(strike: Bearing, toward: CompassPoint)
+  | leaves_plane(miss: Acute, tolerance: Acute)
 
 pub table Wanted | phrase: Str {
   bearing        | "a bearing such as 030 or N30E"
   number         | "a number"
   side           | "E or W"
   compass_point  | "compass letters such as SE"
-  end            | "the end of the entry"
+  lineation      | "a lineation such as L 120 45"
+  end            | "a lineation such as L 120 45, or the end of the entry"
 }
 
 pub table Quantity | phrase: Str {
   dip              | "a dip"
+  plunge           | "a plunge"
   quadrant_angle   | "the angle in a quadrant bearing"
 }
 
@@ -47,5 +50,7 @@ pub fn Problem.message(self) -> Text {
       "a plane can't dip along its own strike: this one must dip toward {written(one_way, 3)} "
         + "or {written(angles.turn(one_way, 180), 3)}, not {toward.name.upper_ascii()}"
     }
+    :leaves_plane(miss, tolerance) => "this lineation leaves its plane by {written(miss)}°, "
+      + "and the tolerance is {written(tolerance)}°"
   }
 }

@@ -29,6 +29,38 @@ test "a flag gives its line and column, and the other lines are still converted"
   })
 }
 
+test "a lineation is held to the user's tolerance, which is 5° if there's none" with scenarios {
+  with_notes("N30E 45SE L 120 52.5\n", () => {
+    expect run_command("notes") == CommandResult {
+      exit_code: 1,
+      stdout: "! 45/120 L 120 52.5\n",
+      stderr: "notes:1:11: this lineation leaves its plane by 7.5°, and the tolerance is 5°\n"
+        + "outcrop: 1 line flagged\n",
+    }
+
+    expect run_command("--tolerance 7.5 notes") == CommandResult { stdout: "45/120 L 120 52.5\n" }
+    expect run_command("-t 7.49 notes").exit_code == 1
+  })
+}
+
+test "a tolerance that isn't an angle from 0 to 90 is refused" with scenarios {
+  with_notes("45/120\n", () => {
+    for tolerance in ["-1", "90.01", "nan", "0.001"] {
+      refused = run_command("--tolerance={tolerance} notes")
+      expect refused.exit_code == 2 and refused.stdout == ""
+    }
+  })
+}
+
+test "a lineation by itself is converted, and reported as unchecked" with scenarios {
+  with_notes("45/120\nL N60W 10\n", () => {
+    expect run_command("notes") == CommandResult {
+      stdout: "45/120\nL 300 10\n",
+      stderr: "outcrop: 1 lineation not checked, with no plane on the same line\n",
+    }
+  })
+}
+
 test "an empty file, a byte-order mark, CR LF and a missing last newline" with scenarios {
   with_notes("\u{feff}45/120\r\nflat", () => {
     expect run_command("notes") == CommandResult { stdout: "45/120\n00/000\n" }

@@ -1,11 +1,15 @@
 // The grammar of a measurement. Each function fails with a Flag at the first mistake that it meets.
 //
-//   plane   = "flat" | "horizontal" | dip "/" bearing | bearing ["/" | ","] dip [compass point]
-//   bearing = number | ("N" | "S") number ("E" | "W")
+//   entry     = (plane | lineation) {[","] lineation}
+//   plane     = "flat" | "horizontal" | dip "/" bearing | bearing ["/" | ","] dip [compass point]
+//   lineation = "L" bearing ["/" | ","] plunge
+//   bearing   = number | ("N" | "S") number ("E" | "W")
 //
 // Before a slash, one or two digits are a dip, and three are a strike.
 import ./angles { Acute, Bearing, CompassPoint, Degrees, Pole, Side }
+import ./entries { Entry, Noted }
 import ./flags { Flag, Problem, Quantity, Wanted }
+import ./lineations { Lineation }
 import ./planes { Plane }
 import ./tokens { Token, Tokens }
 
@@ -87,7 +91,10 @@ fn read_strike_and_dip(edit input: Tokens) -> Plane {
 
   letters = input.current
   toward = compass_point(letters) else {
-    if letters.kind is :word { fail unexpected(letters, :compass_point) }
+    if letters.kind is :word and not letters.spells("L") {
+      fail unexpected(letters, :compass_point)
+    }
+
     return Plane.from_strike(strike, dip, none) catch _ { fail flag(letters, :no_side) }
   }
 
@@ -106,10 +113,23 @@ fn read_plane(edit input: Tokens) -> Plane {
   read_strike_and_dip(edit input)
 }
 
+fn read_lineation(edit input: Tokens) -> Noted {
+  column = input.current.column
+  if not input.eat("L") { fail unexpected(input.current, :lineation) }
+  trend = read_bearing(edit input)
+  skip_separator(edit input)
+  Noted { lineation: Lineation(trend, read_acute(edit input, :plunge)), column }
+}
+
 // `column` is where the text starts in its line.
-pub fn parse(text: Str, column: Int = 1) -> Plane {
+pub fn parse(text: Str, column: Int = 1) -> Entry {
   var input = Tokens(text, column)
-  plane = read_plane(edit input)
+  plane: Plane? = if input.current.spells("L") { none } else { read_plane(edit input) }
+  var entry = Entry { plane, lineations: [] }
+  while input.eat(",") or input.current.spells("L") {
+    entry.lineations.push(read_lineation(edit input))
+  }
+
   if input.current.kind is not :end { fail unexpected(input.current, :end) }
-  plane
+  entry
 }

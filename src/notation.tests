@@ -1,7 +1,7 @@
-// Returns the measurement in the output convention, or else the flag's column and message.
+// Returns the entry in the output convention, or else the flag's column and message.
 fn converted(text: Str) -> Text {
-  measurement = parse(text) catch flag { return "{flag.column}: {flag.problem.message()}" }
-  "{measurement}"
+  entry = parse(text) catch flag { return "{flag.column}: {flag.problem.message()}" }
+  "{entry}"
 }
 
 test "the spec's plane, however it's written" {
@@ -58,7 +58,23 @@ test "a mistake in the grammar says what was expected" {
   expect converted("45/1.2.3") == `4: expected a number, but found "1.2.3"`
   expect converted("45/.") == `4: expected a number, but found "."`
   expect converted("030 45ES") == `7: expected compass letters such as SE, but found "ES"`
-  expect converted("45/120 7") == `8: expected the end of the entry, but found "7"`
+  expect converted("45/120 7")
+    == `8: expected a lineation such as L 120 45, or the end of the entry, but found "7"`
+}
+
+test "a lineation, however it's written" {
+  expect converted(each("L 120 45", "l120/45", "L S60E, 45°")) == "L 120 45"
+  expect converted(each("N30E 45SE L N30E 0", "45/120, L 210 00")) == "45/120 L 030 00"
+  expect converted(each("L 360 5", "L N0W 5", "L 0 05")) == "L 000 05"
+  expect converted("030 90 L 77 90, L 210 10") == "90/120 L 000 90 L 210 10"
+}
+
+test "a lineation that's incomplete or back to front is flagged" {
+  expect converted("45/120 L 120") == "13: expected a number, but the entry ends here"
+  expect converted("45/120, 120 45") == `9: expected a lineation such as L 120 45, but found "120"`
+  expect converted("L 45/120") == "6: a plunge can't be more than 90°"
+  expect converted("L 45/030") == "6: expected a plunge, but three digits make this a bearing"
+  expect converted("030 45 L 120 45").starts_with("8: which way does it dip?")
 }
 
 // These write the notations in their own way, in hundredths of a degree, and not with src/angles.
@@ -78,12 +94,22 @@ fn quarter(units: Int) -> Str { ["NE", "SE", "SW", "NW"][units / 9000] }
 fn expect_notations_agree(dip: Acute, direction: Bearing) {
   plane = Plane(dip, direction)
   slope = decimal(dip.units)
-  expect parse("{plane}") == plane
-  expect parse("{slope}/{quadrant_style(direction.units)}") == plane
+  expect parse("{plane}").plane == plane
+  expect parse("{slope}/{quadrant_style(direction.units)}").plane == plane
   for strike in [(direction.units + 9000) % 36_000, (direction.units + 27_000) % 36_000] {
-    expect parse("{azimuth_style(strike)} {slope}{quarter(direction.units)}") == plane
-    expect parse("{quadrant_style(strike)} {slope}{quarter(direction.units)}") == plane
+    expect parse("{azimuth_style(strike)} {slope}{quarter(direction.units)}").plane == plane
+    expect parse("{quadrant_style(strike)} {slope}{quarter(direction.units)}").plane == plane
   }
+}
+
+test "every notation of a lineation reads the same" (trend: Bearing, plunge: Acute) {
+  lineation = Lineation(trend, plunge)
+  text = each(
+    "{lineation}",
+    "L {azimuth_style(trend.units)} {plunge}",
+    "L {quadrant_style(trend.units)} {plunge}",
+  )
+  expect parse(text) == Entry { plane: none, lineations: [Noted { lineation, column: 1 }] }
 }
 
 test "every notation of a plane reads the same" (dip: Acute, direction: Bearing) {

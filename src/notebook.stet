@@ -1,9 +1,10 @@
 // Rewrites one line of a notebook. Lines don't depend on each other.
+import ./angles { Acute }
 import ./flags { Flag }
 import ./notation
 
 // `text` has no line ending. It's bytes, because a line that isn't UTF-8 is kept as it was.
-pub data Rewritten { text: List<u8>, flags: List<Flag> = [] }
+pub data Rewritten { text: List<u8>, flags: List<Flag> = [], unchecked: Size = 0 }
 
 // A flagged line starts with this, so that it can't be taken for a good one. It's skipped when it's
 // read, so a geologist can mend the output and run it through again.
@@ -23,17 +24,22 @@ fn plain_text(line: [u8], first_column: Int) -> Str {
   line.utf8() else panic("every character was decoded")
 }
 
-fn convert(line: [u8], column: Int) -> Rewritten {
+fn convert(line: [u8], column: Int, tolerance: Acute) -> Rewritten {
   text = plain_text(line, column)
   if text.is_empty() { return Rewritten { text: [] } }
-  Rewritten { text: concat(["{notation.parse(text, column)}"]) }
+  entry = notation.parse(text, column)
+  Rewritten {
+    text: concat(["{entry}"]),
+    flags: entry.misses(tolerance),
+    unchecked: entry.unchecked(),
+  }
 }
 
-pub fn rewrite(line: [u8]) -> Rewritten {
+pub fn rewrite(line: [u8], tolerance: Acute) -> Rewritten {
   trimmed = line.trim_end()
   start = trimmed.skip(0, mark_chars)
   unmarked = trimmed[start..]
-  converted = convert(unmarked, start + 1) catch flag {
+  converted = convert(unmarked, start + 1, tolerance) catch flag {
     Rewritten { text: unmarked, flags: [flag] }
   }
 

@@ -1,6 +1,6 @@
 // Returns the rewritten line, and then the column of each flag.
-fn outcome(line: [u8]) -> Text {
-  rewritten = rewrite(line)
+fn outcome(line: [u8], tolerance: Acute = 5) -> Text {
+  rewritten = rewrite(line, tolerance)
   rewritten.text.utf8_lossy() + rewritten.flags.map(flag => " @{flag.column}").join("")
 }
 
@@ -16,16 +16,28 @@ test "a mark stays until the entry is mended, and counts toward the column" {
   expect outcome("! N30E 45SE") == "45/120"
 }
 
+test "a miss of exactly the tolerance passes, and any more is flagged" {
+  expect outcome("45/120 L 120 50") == "45/120 L 120 50"
+  expect outcome("45/120 L 120 50.01") == "! 45/120 L 120 50.01 @8"
+  expect outcome("45/120 L 120 45 L 030 0", tolerance: 0) == "45/120 L 120 45 L 030 00"
+  expect outcome("45/120 L 300 45", tolerance: 90) == "45/120 L 300 45"
+}
+
+test "each lineation that misses is flagged, and is converted but not moved" {
+  expect outcome("N30E 45SE L N30E 45 L S60E 45 L N60W 10")
+    == "! 45/120 L 030 45 L 120 45 L 300 10 @11 @31"
+}
+
 test "bytes that aren't plain text are flagged, and kept" {
   not_utf8: List<u8> = [0xb0]
   line = concat(["030° 45", not_utf8, "SE"])
-  expect rewrite(line)
+  expect rewrite(line, 5)
     == Rewritten { text: concat(["! ", line]), flags: [Flag { column: 8, problem: :not_utf8 }] }
-  expect rewrite("030\r45SE").flags == [Flag { column: 4, problem: :control_character }]
+  expect rewrite("030\r45SE", 5).flags == [Flag { column: 4, problem: :control_character }]
 }
 
 test "any bytes give a line that's marked just when it's flagged" (line: List<u8>) {
-  rewritten = rewrite(line)
+  rewritten = rewrite(line, 5)
   expect rewritten.text.starts_with("!") == (rewritten.flags.size > 0)
-  expect rewrite(rewritten.text).text == rewritten.text
+  expect rewrite(rewritten.text, 5).text == rewritten.text
 }
