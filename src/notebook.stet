@@ -1,4 +1,6 @@
 // Rewrites one line of a notebook. Lines don't depend on each other.
+//
+//   line = ["!"] [[label ":"] entry] ["#" comment]
 import ./angles { Acute }
 import ./flags { Flag }
 import ./notation
@@ -24,12 +26,22 @@ fn plain_text(line: [u8], first_column: Int) -> Str {
   line.utf8() else panic("every character was decoded")
 }
 
+// Returns the label with its colon, or "" if there's none, and then the rest.
+fn split_label(text: Str) -> (Str, Str) {
+  colon = text.find(':') else return ("", text)
+  (text[..colon + 1], text[colon + 1..])
+}
+
 fn convert(line: [u8], column: Int, tolerance: Acute) -> Rewritten {
-  text = plain_text(line, column)
-  if text.is_empty() { return Rewritten { text: [] } }
-  entry = notation.parse(text, column)
+  (body, comment) = plain_text(line, column).cut('#')
+  if body.chars.all(char => char.is_space()) { return Rewritten { text: line } }
+
+  (label, shorthand) = split_label(body.trim_end())
+  entry = notation.parse(shorthand, column + label.char_count())
+  var text = if label.is_empty() { "{entry}" } else { "{label} {entry}" }
+  if comment is some(remark) { text.add("  #{remark}") }
   Rewritten {
-    text: concat(["{entry}"]),
+    text: text.into_bytes(),
     flags: entry.misses(tolerance),
     unchecked: entry.unchecked(),
   }

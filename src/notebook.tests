@@ -28,6 +28,41 @@ test "each lineation that misses is flagged, and is converted but not moved" {
     == "! 45/120 L 030 45 L 120 45 L 300 10 @11 @31"
 }
 
+test "labels and comments are kept" {
+  expect outcome("Stop 3:N30E 45SE#wet, 10:30") == "Stop 3: 45/120  #wet, 10:30"
+  expect outcome("# Day 2: N30E 45NE") == "# Day 2: N30E 45NE"
+  expect outcome("Grès 1: 030 45SE L 120 60 # faint") == "! Grès 1: 45/120 L 120 60  # faint @18"
+}
+
+test "a label can't hide a measurement or stand in for one" {
+  expect outcome("N30E 45NE:") == "! N30E 45NE: @11"
+  expect outcome("a: N30E 45NE b: 45/120") == "! a: N30E 45NE b: 45/120 @11"
+  expect outcome("a: N30E   # dip?") == "! a: N30E   # dip? @8"
+}
+
+// Pieces of lines, since random bytes hardly ever parse.
+table Piece    | text: Str {
+  plane        | "N30E 45SE"
+  along_strike | "030 45NE"
+  vertical     | "210/90"
+  in_plane     | " L 030 0"
+  out_of_plane | ", L N60W 10°"
+  label        | "é1:"
+  comment      | "# x"
+  mark         | "!"
+  space        | " "
+  wide_space   | "\u{a0}"
+}
+
+test "a second run changes nothing, and flags the same problems" (pieces: List<Piece>) {
+  for size in 0..=min(pieces.size, 6) {
+    first = rewrite(pieces[..size].map(piece => piece.text).join(""), 5)
+    second = rewrite(first.text, 5)
+    expect second.text == first.text
+    expect second.flags.map(flag => flag.problem) == first.flags.map(flag => flag.problem)
+  }
+}
+
 test "bytes that aren't plain text are flagged, and kept" {
   not_utf8: List<u8> = [0xb0]
   line = concat(["030° 45", not_utf8, "SE"])
