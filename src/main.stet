@@ -10,7 +10,7 @@ import ./notebook
 // Rewrites geologists' notes on planes and lineations in one convention, and flags impossible ones.
 data Options {
   file: cli.FileOrDash?,  // the notes, or else standard input
-  tolerance: Acute = 5,   // how far a lineation may leave its plane, from 0 to 90
+  tolerance: Acute = 5,   // how far a lineation may leave its plane
 }
 
 Options is cli.Cli { file as "FILE", tolerance as "-t --tolerance DEGREES" }

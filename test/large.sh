@@ -1,0 +1,32 @@
+#!/bin/sh
+# Runs a very long notebook, and some very long lines, through the built program, $PROGRAM.
+set -eu
+
+# Converts the file "in", and checks the exit code, the output and the last message.
+expect_run() {
+  code=0
+  "$PROGRAM" in > out 2> err || code=$?
+  [ "$code" = "$1" ] || { echo "expected exit code $1, but got $code"; exit 1; }
+  cmp expected out
+  [ "$(tail -n 1 err)" = "$2" ] || { echo "expected '$2', but got: $(tail -n 1 err)"; exit 1; }
+}
+
+repeat() {
+  awk -v count="$1" -v text="$2" 'BEGIN { while (count--) printf "%s", text }'
+}
+
+{ repeat 1000000 'Stop 1: N30E 45SE L S60E 45 # wet\n'; echo 'N30E 45NE'; } > in
+{ repeat 1000000 'Stop 1: 45/120 L 120 45  # wet\n'; echo '! N30E 45NE'; } > expected
+expect_run 1 'outcrop: 1 line flagged'
+grep -q '^in:1000001:8: ' err
+
+# Finding each flag's column mustn't mean counting from the start of the line again.
+{ printf 'flat'; repeat 200000 ' L 120 45'; echo; } > in
+{ printf '! 00/000'; repeat 200000 ' L 120 45'; echo; } > expected
+expect_run 1 'outcrop: 1 line flagged'
+[ "$(grep -c 'leaves its plane by 45°' err)" = 200000 ]
+grep -q '^in:1:1799997: ' err
+
+{ printf '45/120.'; repeat 1000000 '0000000000'; echo; } > in
+echo '45/120' > expected
+expect_run 0 ''
