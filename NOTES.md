@@ -19,3 +19,18 @@
 5. Every flag points at the line and the column of the mistake, and a run with a flag never looks
    like a success.
 6. None of my notes is lost: each line in gives one line out, and a bad line doesn't stop the rest.
+
+## Other rules that a user would notice
+- Columns start at 1 and count characters, so a tab or a `°` is one column.
+- A dip along the strike is flagged at its letters, and a miss at the lineation's `L`.
+- A line that can't be read gets one flag, for its first mistake, and is copied unconverted. A line
+  whose lineations miss is converted, and gets a flag for each of them.
+- Letters are checked even on a flat or vertical plane, so `030 90NE` and `030 0NE` are flagged.
+- The letters can be any of the 16 compass points. A strike or a bearing can't be letters alone.
+- A bearing of 360 is north. Anything larger, a negative angle and a third decimal that isn't 0 are
+  flagged. So is a dip or a plunge with three digits, as in `L 45/030`, which looks back to front.
+- A miss that equals the tolerance passes. A billionth of a degree is allowed for float error.
+- A label ends at the first colon, and needs a measurement after it. A comment starts at the first `#`.
+- A line that isn't UTF-8, or has an ASCII control code below 32 other than a tab, is flagged.
+- Lines lose their indentation and trailing spaces, and end in LF.
+- Unchecked lineations don't change the exit code.
