@@ -7,6 +7,12 @@
   `N45E 45S`, names one side clearly and is accepted.
 - **Is a lineation's "stated plane" ever on another line?** Here it's only the plane on the same
   line. A lineation by itself is converted, and the run says how many went unchecked.
+- **When is part of a label a measurement?** A label isn't converted or checked, so one that holds
+  the shape of a plane or a lineation is flagged, even if its angles are out of range. That also
+  flags `Sample 12/3:` and `Stop 101 2:`, which could be planes. It lets through a date such as
+  `6/1/2027`, and two bare numbers as in `Stop 3, 15 m:`, unless the second is 0 or 90. `flat` and
+  `horizontal` only count when the line's lineations have no other plane, so `Flat Rock: 45/120`
+  passes, and so does `flat, cleavage: 45/120`.
 
 ## Rules that must always hold
 1. However I write a plane or a line, I get the same output, even around north, and even if it's
@@ -23,6 +29,7 @@
 ## Other rules that a user would notice
 - Columns start at 1 and count characters, so a tab or a `°` is one column.
 - A dip along the strike is flagged at its letters, and a miss at the lineation's `L`.
+- A measurement in a label is flagged where it starts, and isn't checked until it's moved out.
 - A line that can't be read gets one flag, for its first mistake, and is copied unconverted. A line
   whose lineations miss is converted, and gets a flag for each of them.
 - Letters are checked even on a flat or vertical plane, so `030 90NE` and `030 0NE` are flagged.

@@ -6,6 +6,7 @@ pub data Flag { column: Int, problem: Problem }
 pub type Problem =
   | not_utf8
   | control_character
+  | measurement_in_label
   | unexpected(wanted: Wanted, found: Text?)  // `found` is none at the end of the entry.
   | too_precise
   | bearing_too_large
@@ -35,6 +36,8 @@ pub fn Problem.message(self) -> Text {
   match self {
     :not_utf8 => "this isn't UTF-8 text"
     :control_character => "there's a control character here"
+    :measurement_in_label => "this looks like a measurement, but the colon after it makes it "
+      + "part of a label. Give each plane its own line, with any label first"
     :unexpected(wanted, some(found)) => "expected {wanted.phrase}, but found \"{found}\""
     :unexpected(wanted, none) => "expected {wanted.phrase}, but the entry ends here"
     :too_precise => "an angle can have at most two decimal places"

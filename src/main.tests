@@ -29,6 +29,18 @@ test "a flag gives its line and column, and the other lines are still converted"
   })
 }
 
+test "a measurement in a label is flagged, and the run fails" with scenarios {
+  with_notes("N30E 45NE, cleavage: 45/120\nN30E 45SE slicks: L 300 45\n", () => {
+    reason = "this looks like a measurement, but the colon after it makes it part of a label. "
+      + "Give each plane its own line, with any label first"
+    expect run_command("notes") == CommandResult {
+      exit_code: 1,
+      stdout: "! N30E 45NE, cleavage: 45/120\n! N30E 45SE slicks: L 300 45\n",
+      stderr: "notes:1:1: {reason}\nnotes:2:1: {reason}\noutcrop: 2 lines flagged\n",
+    }
+  })
+}
+
 test "a lineation is held to the user's tolerance, which is 5° if there's none" with scenarios {
   with_notes("N30E 45SE L 120 52.5\n", () => {
     expect run_command("notes") == CommandResult {

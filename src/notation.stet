@@ -20,11 +20,15 @@ fn unexpected(token: Token, wanted: Wanted) -> Flag {
 }
 
 // Whether it's a number with at most two digits before its point.
-fn is_short_number(token: Token) -> Bool {
+pub fn is_short_number(token: Token) -> Bool {
   token.kind is :number and token.text.cut('.').0.size <= 2
 }
 
-fn compass_point(token: Token) -> CompassPoint? { CompassPoint.from_name(token.text.lower_ascii()) }
+pub fn compass_point(token: Token) -> CompassPoint? {
+  CompassPoint.from_name(token.text.lower_ascii())
+}
+
+pub fn means_flat(token: Token) -> Bool { token.spells("flat") or token.spells("horizontal") }
 
 // Returns none for a number that's too large to hold, so that the caller can name its own limit.
 fn number(token: Token) -> Degrees? {
@@ -74,7 +78,7 @@ fn read_bearing(edit input: Tokens) -> Bearing {
   angles.turn(0, angle)
 }
 
-fn skip_separator(edit input: Tokens) { _ = input.eat("/") or input.eat(",") }
+pub fn skip_separator(edit input: Tokens) { _ = input.eat("/") or input.eat(",") }
 
 fn read_dip_and_bearing(edit input: Tokens) -> Plane {
   dip = read_acute(edit input, :dip)
@@ -105,7 +109,11 @@ fn read_strike_and_dip(edit input: Tokens) -> Plane {
 }
 
 fn read_plane(edit input: Tokens) -> Plane {
-  if input.eat("flat") or input.eat("horizontal") { return Plane(0, 0) }
+  if means_flat(input.current) {
+    input.advance()
+    return Plane(0, 0)
+  }
+
   if is_short_number(input.current) and input.peek().spells("/") {
     return read_dip_and_bearing(edit input)
   }

@@ -3,6 +3,7 @@
 //   line = ["!"] [[label ":"] entry] ["#" comment]
 import ./angles { Acute }
 import ./flags { Flag }
+import ./labels
 import ./notation
 
 // `text` has no line ending. It's bytes, because a line that isn't UTF-8 is kept as it was.
@@ -37,6 +38,7 @@ fn convert(line: [u8], column: Int, tolerance: Acute) -> Rewritten {
   if body.chars.all(char => char.is_space()) { return Rewritten { text: line } }
 
   (label, shorthand) = split_label(body.trim_end())
+  labels.check(label, column, shorthand)
   entry = notation.parse(shorthand, column + label.char_count())
   var text = if label.is_empty() { "{entry}" } else { "{label} {entry}" }
   if comment is some(remark) { text.add("  #{remark}") }

@@ -35,7 +35,11 @@ test "labels and comments are kept" {
 }
 
 test "a label can't hide a measurement or stand in for one" {
-  expect outcome("N30E 45NE:") == "! N30E 45NE: @11"
+  expect outcome("N30E 45NE, cleavage: 45/120") == "! N30E 45NE, cleavage: 45/120 @1"
+  expect outcome("N30E 45SE slicks: L 300 45") == "! N30E 45SE slicks: L 300 45 @1"
+  expect outcome("! Grès 030 45NE, S1: 45/120") == "! Grès 030 45NE, S1: 45/120 @8"
+  expect outcome("N30E 45NE:") == "! N30E 45NE: @1"
+  expect outcome("Stop 3:") == "! Stop 3: @8"
   expect outcome("a: N30E 45NE b: 45/120") == "! a: N30E 45NE b: 45/120 @11"
   expect outcome("a: N30E   # dip?") == "! a: N30E   # dip? @8"
 }

@@ -27,6 +27,12 @@ expect_run 1 'outcrop: 1 line flagged'
 [ "$(grep -c 'leaves its plane by 45°' err)" = 200000 ]
 grep -q '^in:1:1799997: ' err
 
+# Nor may the search for a measurement in a label start again at each of its words.
+{ repeat 200000 '1 2 L N '; echo '030 45NE: flat'; } > in
+{ printf '! '; cat in; } > expected
+expect_run 1 'outcrop: 1 line flagged'
+grep -q '^in:1:1600001: this looks like a measurement' err
+
 { printf '45/120.'; repeat 1000000 '0000000000'; echo; } > in
 echo '45/120' > expected
 expect_run 0 ''

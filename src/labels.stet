@@ -1,0 +1,78 @@
+// Finds a measurement that was written in a label, where it would go unconverted and unchecked.
+//
+// This goes by the shape of the tokens and not by notation.parse, because a measurement that has a
+// mistake in it is the one that most needs to be found.
+import ./angles { Degrees }
+import ./flags { Flag }
+import ./notation { compass_point, is_short_number, skip_separator }
+import ./tokens { Token, Tokens }
+
+// The point in "Loc. 90" is a number token too, though it has no digits.
+fn is_number(token: Token) -> Bool { token.kind is :number and token.text != "." }
+
+fn eat_number(edit input: Tokens) -> Bool {
+  if not is_number(input.current) { return false }
+  input.advance()
+  true
+}
+
+fn eat_quadrant(edit input: Tokens) -> Bool {
+  (input.eat("N") or input.eat("S"))
+    and eat_number(edit input)
+    and (input.eat("E") or input.eat("W"))
+}
+
+// Two bare numbers are common in labels, as in "Stop 3, 15 m". They're only taken for a plane if
+// they'd be a whole one, as 30 90 is, or if they're written as a strike and a dip are: 030 45.
+fn is_bare_plane(strike: Token, dip: Token) -> Bool {
+  if not is_short_number(dip) { return false }
+  strike.text.cut('.').0.size == 3
+    or (Degrees.read(dip.text) is some(angle) and (angle == 0 or angle == 90))
+}
+
+fn starts_measurement(start: Tokens) -> Bool {
+  var input = copy start
+  is_lineation = input.eat("L")
+  first = input.current
+  if not eat_number(edit input) {
+    if not eat_quadrant(edit input) { return false }
+    skip_separator(edit input)
+    return is_number(input.current)
+  }
+
+  if input.eat("/") { return is_number(input.current) or eat_quadrant(edit input) }
+  _ = input.eat(",")
+  second = input.current
+  if not eat_number(edit input) { return false }
+  if is_lineation or compass_point(input.current) is not none { return true }
+
+  // In "Stop 101 45/120", the measurement starts at the second number.
+  not input.current.spells("/") and is_bare_plane(first, second)
+}
+
+// Moves to the last number of a date such as 6/1/2027, whose other two would pass for a plane.
+fn skip_date(edit input: Tokens) {
+  if not is_number(input.current) { return }
+  var ahead = copy input
+  ahead.advance()
+  if ahead.eat("/") and eat_number(edit ahead) and ahead.eat("/") and is_number(ahead.current) {
+    input = ahead
+  }
+}
+
+// Fails at the first measurement in a label. `column` is where the label starts in its line, and
+// `shorthand` is what follows it.
+pub fn check(label: Str, column: Int, shorthand: Str) {
+  var input = Tokens(label, column)
+  while input.current.kind is not :end {
+    skip_date(edit input)
+
+    // "Flat Rock" is a place, so the word only counts if the lineations have no other plane.
+    if starts_measurement(input)
+        or (notation.means_flat(input.current) and Tokens(shorthand, 1).current.spells("L")) {
+      fail Flag { column: input.current.column, problem: :measurement_in_label }
+    }
+
+    input.advance()
+  }
+}
