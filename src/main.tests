@@ -1,5 +1,6 @@
 // These tests run the real main on a simulated machine.
 import server/scenarios { CommandResult, run_command, start_command }
+import ./samples { Sample, shortest }
 
 // Runs a test's commands on a machine whose file "notes" holds this text.
 fn with_notes(notes: Str, scene: fn()) {
@@ -94,5 +95,67 @@ test "a reader that goes away ends the tool with 141" with scenarios {
     process = start_command("notes")
     process.close_output()
     expect process.wait_for_exit(1m) == 141
+  })
+}
+
+type Line = sample(Sample) | blank | steep(Sample)
+type Lines = List<Line> where it.size <= 8
+
+test "a drawn notebook gives just the lines, flags and exit code that it should" (
+  lines: Lines,
+  tolerance: Acute,
+) with scenarios {
+  allowed = shortest(tolerance.units, 1)
+  var notes = "", stdout = "", stderr = "", flagged = 0
+  for index, line in lines {
+    match line {
+      :blank => {}
+      :sample(sample) => {
+        misses = sample.misses(tolerance)
+        notes.add(sample.line())
+        if not misses.is_empty() {
+          stdout.add("! ")
+          flagged += 1
+        }
+
+        stdout.add(sample.converted())
+        for miss in misses {
+          stderr.add(
+            "notes:{index + 1}:{miss.column}: this lineation leaves its plane by "
+              + "{shortest(miss.units, 1)}°, and the tolerance is {allowed}°\n"
+          )
+        }
+      }
+      :steep(sample) => {
+        notes.add("{sample.before(0)}91/120")
+        stdout.add("! {sample.label?.text else ""}91/120")
+        stderr.add("notes:{index + 1}:{sample.column(0)}: a dip can't be more than 90°\n")
+        flagged += 1
+      }
+    }
+
+    notes.add("\n")
+    stdout.add("\n")
+  }
+
+  if flagged > 0 {
+    stderr.add("outcrop: {flagged} line{if flagged > 1 { "s" } else { "" }} flagged\n")
+  }
+
+  with_notes(notes, () => {
+    expect run_command("-t {allowed} notes")
+      == CommandResult { exit_code: if flagged > 0 { 1 } else { 0 }, stdout, stderr }
+  })
+}
+
+test "a line that isn't plain text is flagged, and the next is still converted" with scenarios {
+  not_utf8: List<u8> = [0xb0]
+  with_notes("", () => {
+    scenarios.write_file("notes", concat(["030", not_utf8, " 45SE\n45/120\r45/300\n030 45SE\n"]))
+    result = run_command("notes")
+    expect result.exit_code == 1 and result.stdout.ends_with("\n! 45/120\r45/300\n45/120\n")
+    expect result.stderr
+      == "notes:1:4: this isn't UTF-8 text\n"
+        + "notes:2:7: there's a control character here\noutcrop: 2 lines flagged\n"
   })
 }

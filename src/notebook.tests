@@ -1,3 +1,7 @@
+import ./angles { CompassPoint, Degrees }
+import ./flags { Problem }
+import ./samples { Role, Sample }
+
 // Returns the rewritten line, and then the column of each flag.
 fn outcome(line: [u8], tolerance: Acute = 5) -> Text {
   rewritten = rewrite(line, tolerance)
@@ -79,4 +83,99 @@ test "any bytes give a line that's marked just when it's flagged" (line: List<u8
   rewritten = rewrite(line, 5)
   expect rewritten.text.starts_with("!") == (rewritten.flags.size > 0)
   expect rewrite(rewritten.text, 5).text == rewritten.text
+}
+
+test "a drawn line is converted, and each miss is flagged at its L" (
+  sample: Sample,
+  tolerance: Acute,
+) {
+  misses = sample.misses(tolerance)
+  rewritten = rewrite(sample.line(), tolerance)
+  expect rewritten.text.utf8_lossy()
+    == (if misses.is_empty() { "" } else { "! " }) + sample.converted()
+  expect rewritten.flags == misses.map(miss => Flag {
+    column: miss.column,
+    problem: :leaves_plane(Degrees.units(miss.units), tolerance),
+  })
+}
+
+// Puts `mistake` in place of some of a sample's parts, and expects one flag, which points at it.
+// Returns what the flag says.
+fn problem_with(sample: Sample, index: Int, mistake: [u8], replacing: Int) -> Problem {
+  line = concat([sample.before(index), mistake, " ", sample.after(index + replacing)])
+  rewritten = rewrite(line, 90)
+  expect rewritten.flags.map(flag => flag.column) == [sample.column(index)]
+  expect rewritten.text == concat(["! ", line[sample.start.text.size..].trim_end()])
+  rewritten.flags[0].problem
+}
+
+// What might be written in place of a part, and the problem that it should be flagged with.
+fn mistakes(role: Role) -> List<(Text, Problem)> {
+  match role {
+    :azimuth => [
+      ("360.01", :bearing_too_large),
+      ("030.001", :too_precise),
+      ("030.0.0", :unexpected(:number, "030.0.0")),
+    ]
+    :pole => [("E", :unexpected(:bearing, "E"))]
+    :quadrant_angle => [("90.01", :above_right_angle(:quadrant_angle)), ("1.005", :too_precise)]
+    :side => [("N", :unexpected(:side, "N"))]
+    :dip_before_slash => [("90.01", :above_right_angle(:dip)), ("1.005", :too_precise)]
+    :dip => [("90.01", :above_right_angle(:dip)), ("045", :three_digits(:dip))]
+    :letters => [("ES", :unexpected(:compass_point, "ES"))]
+    :plunge => [("90.01", :above_right_angle(:plunge)), ("045", :three_digits(:plunge))]
+    :lineation => [("7", :unexpected(:end, "7"))]
+    :slash => []
+  }
+}
+
+test "a wrong part is flagged at its column" (sample: Sample) {
+  for index, part in sample.parts() {
+    for (text, problem) in mistakes(part.role) {
+      expect problem_with(sample, index, text, replacing: 1) == problem
+    }
+  }
+}
+
+test "a stray character is flagged at its column" (sample: Sample) {
+  not_utf8: List<u8> = [0xb0]
+  for index in 0..=sample.parts().size {
+    expect problem_with(sample, index, "§", replacing: 0) is :unexpected(_, some("§")) | :no_side
+    expect problem_with(sample, index, "\u{1b}", replacing: 0) == :control_character
+    expect problem_with(sample, index, not_utf8, replacing: 0) == :not_utf8
+  }
+}
+
+test "letters along a drawn strike are flagged at their column" (drawn: Sample) {
+  sample = Sample { ..drawn, uses_strike: true }
+  index = sample.parts().find_where(part => part.role is :letters) else panic("it has a strike")
+  for position, point in CompassPoint.all {
+    off_strike = (2250 * position - sample.strike()).floor_mod(18_000)
+    letters = point.name.upper_ascii()
+    if off_strike < 4500 or off_strike > 13_500 {
+      expect problem_with(sample, index, letters, replacing: 1)
+        == :along_strike(Degrees.units(sample.strike()), point)
+    } else {
+      expect rewrite("{sample.before(index)}{letters} {sample.after(index + 1)}", 90).flags == []
+    }
+  }
+}
+
+test "an entry that stops early is flagged just after its last part" (drawn: Sample) {
+  sample = Sample { ..drawn, gap: :space }
+  needs_letters = 0 < sample.dip < 90
+  for index, part in sample.parts() {
+    if index == 0 { continue }
+    is_whole = part.role is :lineation or (part.role is :letters and not needs_letters)
+    line = sample.before(index) + if sample.has_comment { "# more?" } else { "" }
+    expect rewrite(line, 90).flags.map(flag => flag.column)
+      == if is_whole { [] } else { [sample.column(index) - 1] }
+  }
+}
+
+test "a drawn entry that's followed by a colon is flagged where it starts" (drawn: Sample) {
+  sample = Sample { ..drawn, label: none, has_comment: false }
+  before = sample.start.text + each("", "Grès 1, bed ")
+  expect rewrite("{before}{sample.after(0)}cleavage: 45/120", 90).flags
+    == [Flag { column: before.char_count() + 1, problem: :measurement_in_label }]
 }
