@@ -64,10 +64,33 @@ pub table CompassPoint | bearing: Bearing {
   nnw                  | 337.5
 }
 
+pub spec fn is_digits(text: [u8]) -> Bool {
+  every byte in text { '0' <= byte <= '9' }
+}
+
+// Whether a person would read this text as exactly this angle. `digits` is how many it must have
+// before the point, at least.
+pub spec fn reads_as(text: [u8], angle: Degrees, digits: Int) -> Bool {
+  (whole, fraction) = text.cut('.')
+  places = fraction else []
+  is_digits(whole)
+    and whole.size >= digits
+    and is_digits(places)
+    and places.size <= 2
+    and angle.units
+      == 100 * value_of_digits(whole, 10)
+        + value_of_digits(places, 10) * if places.size == 1 { 10 } else { 1 }
+}
+
 // Writes an angle with no trailing zeros, and at least this many digits before the point.
 pub fn written(angle: Degrees, digits: Size = 1) -> Text {
   require angle >= 0
+  claim reads_as(result, angle, digits)
+  claim every byte in result.bytes { '0' <= byte <= '9' or byte == '.' }
 
+  proof number_reads_back(angle.units / 100, digits)
+  proof number_reads_back(angle.units % 100, 2)
+  proof number_reads_back(angle.units % 100 / 10, 1)
   whole = (angle.units / 100).zero_pad(digits)
   hundredths = angle.units % 100
   if hundredths == 0 { return whole }

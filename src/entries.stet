@@ -50,6 +50,11 @@ pub fn Entry.misses(self, tolerance: Acute) -> List<Flag> {
 
 pub Entry is Shown {
   fn text(self) -> Text {
+    // The plane comes first, and then every lineation, once and in the order that it was noted.
+    spec lines = @lineations.map(noted => noted.lineation.text())
+    claim result
+      == if @plane is some(plane) { ([plane.text()] + lines).join(" ") } else { lines.join(" ") }
+
     var parts = List<Text>()
     if @plane is some(plane) { parts.push("{plane}") }
     for noted in @lineations { parts.push("{noted.lineation}") }

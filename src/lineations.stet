@@ -1,5 +1,5 @@
 // A line in the rock, such as a scratch, and how far it strays from a plane.
-import ./angles { Acute, Bearing, apart }
+import ./angles { Acute, Bearing, apart, reads_as }
 import ./planes { Plane }
 
 // `trend` is the bearing of the lower end, and `plunge` is the angle below horizontal. A level line
@@ -18,7 +18,14 @@ pub fn Lineation.new(trend: Bearing, plunge: Acute) -> Lineation {
 }
 
 pub Lineation is Shown {
-  fn text(self) -> Text { "L {angles.written(@trend, 3)} {angles.written(@plunge, 2)}" }
+  fn text(self) -> Text {
+    claim result.starts_with("L ")
+      and result.bytes[2..].cut(' ') is (trend, some(plunge))
+      and reads_as(trend, @trend, 3)
+      and reads_as(plunge, @plunge, 2)
+
+    "L {angles.written(@trend, 3)} {angles.written(@plunge, 2)}"
+  }
 }
 
 // In degrees. It's far above the error of the floats below, and far below what a compass can show.

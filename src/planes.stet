@@ -1,5 +1,5 @@
 // A rock surface, kept in the one form that all of its notations share.
-import ./angles { Acute, Bearing, apart }
+import ./angles { Acute, Bearing, apart, reads_as }
 
 // `direction` is the downhill bearing. A flat plane has none and a vertical one has two, so the
 // claims choose, and then two Planes are equal exactly when they're the same surface.
@@ -60,7 +60,13 @@ pub fn Plane.from_strike(strike: Bearing, dip: Acute, toward: Bearing?) -> Plane
 
 // The output convention: dip, and then downhill bearing, as in 45/120.
 pub Plane is Shown {
-  fn text(self) -> Text { "{angles.written(@dip, 2)}/{angles.written(@direction, 3)}" }
+  fn text(self) -> Text {
+    claim result.bytes.cut('/') is (dip, some(direction))
+      and reads_as(dip, @dip, 2)
+      and reads_as(direction, @direction, 3)
+
+    "{angles.written(@dip, 2)}/{angles.written(@direction, 3)}"
+  }
 }
 
 // A strike from either end, with any letters that point downhill, gives the same plane as the dip
