@@ -9,6 +9,7 @@
 import ./angles { Acute, Bearing, CompassPoint, Degrees, Pole, Side }
 import ./entries { Entry, Noted }
 import ./flags { Flag, Problem, Quantity, Wanted }
+import ./grammar
 import ./lineations { Lineation }
 import ./planes { Plane }
 import ./tokens { Token, Tokens }
@@ -25,6 +26,8 @@ pub fn is_short_number(token: Token) -> Bool {
 }
 
 pub fn compass_point(token: Token) -> CompassPoint? {
+  claim result == grammar.point_of(token)
+
   CompassPoint.from_name(token.text.lower_ascii())
 }
 
@@ -32,6 +35,8 @@ pub fn means_flat(token: Token) -> Bool { token.spells("flat") or token.spells("
 
 // Returns none for a number that's too large to hold, so that the caller can name its own limit.
 fn number(token: Token) -> Degrees? {
+  claim if succeeds { result == grammar.angle_of(token) } else { grammar.angle_of(token) is none }
+
   if token.kind is not :number or token.text == "." or token.text.count(".") > 1 {
     fail unexpected(token, :number)
   }
@@ -48,6 +53,16 @@ fn number(token: Token) -> Degrees? {
 // Three digits are refused even where the value would fit, because they mean that a bearing and a
 // slope have changed places.
 fn read_acute(edit input: Tokens, quantity: Quantity) -> Acute {
+  spec written = (old input).current
+  claim match if quantity is :quadrant_angle {
+    grammar.acute_of(written)
+  } else {
+    grammar.slope_of(written)
+  } {
+    some(angle) => succeeds and result == angle and identical(input, (old input).rest())
+    none => fails
+  }
+
   token = input.current
   angle = number(token) else fail flag(token, :above_right_angle(quantity))
   acute = Acute.of(angle) else fail flag(token, :above_right_angle(quantity))
@@ -60,6 +75,11 @@ fn read_acute(edit input: Tokens, quantity: Quantity) -> Acute {
 }
 
 fn read_quadrant(edit input: Tokens, pole: Pole) -> Bearing {
+  claim match grammar.quadrant_at(old input, pole) {
+    some((bearing, rest)) => succeeds and result == bearing and identical(input, rest)
+    none => fails
+  }
+
   angle = read_acute(edit input, :quadrant_angle)
   if input.eat("E") { return angles.from_quadrant(pole, angle, :east) }
   if input.eat("W") { return angles.from_quadrant(pole, angle, :west) }
@@ -67,13 +87,19 @@ fn read_quadrant(edit input: Tokens, pole: Pole) -> Bearing {
 }
 
 fn read_bearing(edit input: Tokens) -> Bearing {
+  claim never fails Flag { problem: :along_strike(_, _), .. }
+  claim match grammar.bearing_at(old input) {
+    some((bearing, rest)) => succeeds and result == bearing and identical(input, rest)
+    none => fails
+  }
+
   if input.eat("N") { return read_quadrant(edit input, :north) }
   if input.eat("S") { return read_quadrant(edit input, :south) }
 
   token = input.current
   if token.kind is not :number { fail unexpected(token, :bearing) }
   angle = number(token) else fail flag(token, :bearing_too_large)
-  if angle > 360 { fail flag(token, :bearing_too_large) }
+  if not 0 <= angle <= 360 { fail flag(token, :bearing_too_large) }
   input.advance()
   angles.turn(0, angle)
 }
@@ -81,6 +107,13 @@ fn read_bearing(edit input: Tokens) -> Bearing {
 pub fn skip_separator(edit input: Tokens) { _ = input.eat("/") or input.eat(",") }
 
 fn read_dip_and_bearing(edit input: Tokens) -> Plane {
+  claim match grammar.dip_first_at(old input) {
+    some((plane, rest)) => succeeds and result == plane and identical(input, rest)
+    none => fails
+  }
+
+  claim never fails Flag { problem: :along_strike(_, _), .. }
+
   dip = read_acute(edit input, :dip)
   skip_separator(edit input)
   direction = read_bearing(edit input)
@@ -89,6 +122,17 @@ fn read_dip_and_bearing(edit input: Tokens) -> Plane {
 }
 
 fn read_strike_and_dip(edit input: Tokens) -> Plane {
+  proved require not grammar.is_dip_first(input)
+  claim match grammar.strike_first_at(old input) {
+    some((plane, rest)) => succeeds and result == plane and identical(input, rest)
+    none => fails
+  }
+
+  claim match grammar.along_strike_at(old input) {
+    some(owed) => fails owed
+    none => never fails Flag { problem: :along_strike(_, _), .. }
+  }
+
   strike = read_bearing(edit input)
   skip_separator(edit input)
   dip = read_acute(edit input, :dip)
@@ -109,6 +153,16 @@ fn read_strike_and_dip(edit input: Tokens) -> Plane {
 }
 
 fn read_plane(edit input: Tokens) -> Plane {
+  claim match grammar.plane_at(old input) {
+    some((plane, rest)) => succeeds and result == plane and identical(input, rest)
+    none => fails
+  }
+
+  claim match grammar.along_strike_at(old input) {
+    some(owed) => fails owed
+    none => never fails Flag { problem: :along_strike(_, _), .. }
+  }
+
   if means_flat(input.current) {
     input.advance()
     return Plane(0, 0)
@@ -122,6 +176,12 @@ fn read_plane(edit input: Tokens) -> Plane {
 }
 
 fn read_lineation(edit input: Tokens) -> Noted {
+  claim never fails Flag { problem: :along_strike(_, _), .. }
+  claim match grammar.lineation_at(old input) {
+    some((noted, rest)) => succeeds and result == noted and identical(input, rest)
+    none => fails
+  }
+
   column = input.current.column
   if not input.eat("L") { fail unexpected(input.current, :lineation) }
   trend = read_bearing(edit input)
@@ -130,11 +190,31 @@ fn read_lineation(edit input: Tokens) -> Noted {
 }
 
 // `column` is where the text starts in its line.
-pub fn parse(text: Str, column: Int = 1) -> Entry {
+pub fn parse(text: Str, column: Size = 1) -> Entry {
+  // It accepts just what the grammar does, with the very angles that were written.
+  claim match grammar.entry_of(Tokens(text, column)) {
+    some((plane, lineations)) =>
+      succeeds and result.plane == plane and result.lineations == lineations
+    none => fails
+  }
+
+  // A dip along the strike is flagged at its letters, whatever follows it, and nothing else is.
+  claim match grammar.along_strike_at(Tokens(text, column)) {
+    some(owed) => fails owed
+    none => never fails Flag { problem: :along_strike(_, _), .. }
+  }
+
   var input = Tokens(text, column)
   plane: Plane? = if input.current.spells("L") { none } else { read_plane(edit input) }
   var entry = Entry { plane, lineations: [] }
+  spec all = grammar.lineations_from(input)
   while input.eat(",") or input.current.spells("L") {
+    invariant entry.plane == plane
+    invariant match grammar.lineations_from(input) {
+      some(rest) => all == some(entry.lineations + rest)
+      none => all is none
+    }
+
     entry.lineations.push(read_lineation(edit input))
   }
 

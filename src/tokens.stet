@@ -15,9 +15,12 @@ pub fn Token.spells(self, text: Str) -> Bool { @text.equals_no_case_ascii(text) 
 
 // `column` is where the scanner stands, just after the current token.
 pub type Tokens { scanner: scan.Scanner, column: Int, pub readonly current: Token }
+  // So counting columns can't overflow.
+  claim @column + @scanner.remaining() <= 1 << 57
+  claim if @current.kind is :end { @current.text.is_empty() }
 
 // `column` is where the text starts in its line.
-pub fn Tokens.new(text: Str, column: Int) -> Tokens {
+pub fn Tokens.new(text: Str, column: Size) -> Tokens {
   var tokens = Tokens {
     scanner: scan.new(text),
     column,
@@ -27,6 +30,9 @@ pub fn Tokens.new(text: Str, column: Int) -> Tokens {
   tokens.advance()
   tokens
 }
+
+// Shrinks with each token, so a recursion over the tokens ends.
+pub spec fn Tokens.left(self) -> Int { @scanner.remaining() + Int(@current.kind is not :end) }
 
 pub fn Tokens.advance(edit self) {
   @column += @scanner.eat_chars_while(c => c.is_space()).char_count()
@@ -55,9 +61,16 @@ pub fn Tokens.eat(edit self, text: Str) -> Bool {
   true
 }
 
-// Returns the token after the current one.
-pub fn Tokens.peek(self) -> Token {
+// Returns the tokens that come after the current one.
+pub fn Tokens.rest(self) -> Tokens {
+  claim never panics
+  claim terminates
+  claim result.left() <= @left() - Int(@current.kind is not :end)
+
   var ahead = copy self
   ahead.advance()
-  ahead.current
+  ahead
 }
+
+// Returns the token after the current one.
+pub fn Tokens.peek(self) -> Token { @rest().current }

@@ -1,0 +1,136 @@
+// What a run of tokens means, for the claims in notation.stet. None of this is built, and it
+// mustn't be merged with the parser that it judges.
+//
+// Each `_at` function returns what starts at the current token and the tokens that are left after
+// it, or none if that isn't what's written there.
+import ./angles { Acute, Bearing, CompassPoint, Degrees, Pole, apart }
+import ./entries { Noted }
+import ./flags { Flag }
+import ./lineations { Lineation }
+import ./planes { Plane, runs_along }
+import ./tokens { Token, Tokens }
+
+// A number has at most one point, and nothing finer than hundredths.
+pub spec fn angle_of(token: Token) -> Degrees? {
+  places = token.text.bytes.cut('.').1 else []
+  is_exact = every at in 2..places.size { places[at] == '0' }
+  if token.kind is :number and token.text != "." and token.text.count(".") <= 1 and is_exact {
+    Degrees.read(token.text)
+  } else {
+    none
+  }
+}
+
+pub spec fn acute_of(token: Token) -> Acute? { Acute.of(try angle_of(token)) }
+
+pub spec fn is_short(token: Token) -> Bool {
+  token.kind is :number and token.text.bytes.cut('.').0.size <= 2
+}
+
+// A dip or a plunge.
+pub spec fn slope_of(token: Token) -> Acute? {
+  if is_short(token) { acute_of(token) } else { none }
+}
+
+pub spec fn point_of(token: Token) -> CompassPoint? {
+  CompassPoint.all.first_where(point => token.spells(point.name))
+}
+
+pub spec fn past_separator(input: Tokens) -> Tokens {
+  if input.current.spells("/") or input.current.spells(",") { input.rest() } else { input }
+}
+
+// The 30E of N30E.
+pub spec fn quadrant_at(input: Tokens, pole: Pole) -> (Bearing, Tokens)? {
+  angle = try acute_of(input.current)
+  letter = input.rest()
+  if letter.current.spells("E") {
+    return (angles.from_quadrant(pole, angle, :east), letter.rest())
+  }
+
+  if letter.current.spells("W") {
+    return (angles.from_quadrant(pole, angle, :west), letter.rest())
+  }
+
+  none
+}
+
+pub spec fn bearing_at(input: Tokens) -> (Bearing, Tokens)? {
+  if input.current.spells("N") { return quadrant_at(input.rest(), :north) }
+  if input.current.spells("S") { return quadrant_at(input.rest(), :south) }
+  angle = try angle_of(input.current)
+  (try Bearing.of(if angle == 360 { 0 } else { angle }), input.rest())
+}
+
+// A bearing and then a slope, which are a strike and a dip, or else a trend and a plunge.
+pub spec fn pair_at(input: Tokens) -> (Bearing, Acute, Tokens)? {
+  (bearing, rest) = try bearing_at(input)
+  slope = past_separator(rest)
+  (bearing, try slope_of(slope.current), slope.rest())
+}
+
+pub spec fn is_flat(token: Token) -> Bool { token.spells("flat") or token.spells("horizontal") }
+
+pub spec fn is_dip_first(input: Tokens) -> Bool {
+  is_short(input.current) and input.rest().current.spells("/")
+}
+
+// As in 45/120.
+pub spec fn dip_first_at(input: Tokens) -> (Plane, Tokens)? {
+  dip = try slope_of(input.current)
+  (direction, rest) = try bearing_at(past_separator(input.rest()))
+  if point_of(rest.current) is not none { return none }
+  (Plane(dip, direction), rest)
+}
+
+// As in 030 45SE. This picks the side by which is nearer, and doesn't call Plane.from_strike.
+pub spec fn strike_first_at(input: Tokens) -> (Plane, Tokens)? {
+  (strike, dip, rest) = try pair_at(input)
+  right = angles.turn(strike, 90)
+  left = angles.turn(strike, -90)
+  point = point_of(rest.current) else {
+    if rest.current.kind is :word and not rest.current.spells("L") { return none }
+    return if dip == 0 or dip == 90 { (Plane(dip, right), rest) } else { none }
+  }
+
+  if runs_along(strike, point.bearing) { return none }
+  nearer = if apart(right, point.bearing) < apart(left, point.bearing) { right } else { left }
+  (Plane(dip, nearer), rest.rest())
+}
+
+pub spec fn plane_at(input: Tokens) -> (Plane, Tokens)? {
+  if is_flat(input.current) { return (Plane(0, 0), input.rest()) }
+  if is_dip_first(input) { dip_first_at(input) } else { strike_first_at(input) }
+}
+
+// The flag that's owed if a strike is written here with letters that run along it.
+pub spec fn along_strike_at(input: Tokens) -> Flag? {
+  if is_dip_first(input) { return none }
+  (strike, _, rest) = try pair_at(input)
+  point = try point_of(rest.current)
+  if not runs_along(strike, point.bearing) { return none }
+  Flag { column: rest.current.column, problem: :along_strike(strike, point) }
+}
+
+pub spec fn lineation_at(input: Tokens) -> (Noted, Tokens)? {
+  claim if result is some((_, rest)) { rest.left() < input.left() }
+
+  if not input.current.spells("L") { return none }
+  (trend, plunge, rest) = try pair_at(input.rest())
+  (Noted { lineation: Lineation(trend, plunge), column: input.current.column }, rest)
+}
+
+// All the lineations from here to the end, or none if there's anything else among them.
+pub spec fn lineations_from(input: Tokens) -> [Noted]? {
+  decreases input.left()
+
+  if input.current.kind is :end { return [] }
+  (noted, rest) = try lineation_at(if input.current.spells(",") { input.rest() } else { input })
+  [noted] + try lineations_from(rest)
+}
+
+pub spec fn entry_of(input: Tokens) -> (Plane?, [Noted])? {
+  if input.current.spells("L") { return (none, try lineations_from(input)) }
+  (plane, rest) = try plane_at(input)
+  (some(plane), try lineations_from(rest))
+}
