@@ -55,6 +55,8 @@ pub Entry is Shown {
     claim result
       == if @plane is some(plane) { ([plane.text()] + lines).join(" ") } else { lines.join(" ") }
 
+    claim not result.has('\n')
+
     var parts = List<Text>()
     if @plane is some(plane) { parts.push("{plane}") }
     for noted in @lineations { parts.push("{noted.lineation}") }

@@ -23,6 +23,7 @@ pub Lineation is Shown {
       and result.bytes[2..].cut(' ') is (trend, some(plunge))
       and reads_as(trend, @trend, 3)
       and reads_as(plunge, @plunge, 2)
+    claim not result.has('\n')
 
     "L {angles.written(@trend, 3)} {angles.written(@plunge, 2)}"
   }

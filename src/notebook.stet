@@ -14,8 +14,30 @@ pub data Rewritten { text: List<u8>, flags: List<Flag> = [], unchecked: Size = 0
 const mark = "! "
 const mark_chars = ascii_set("! \t")
 
+// The parts of a line, for the claims below. Its margin is its indentation and any old marks.
+spec fn margin(line: [u8]) -> Int { line.trim_end().skip(0, ascii_set("! \t")) }
+spec fn note_of(line: [u8]) -> [u8] { line.trim_end()[margin(line)..] }
+spec fn body_of(note: [u8]) -> [u8] { note.cut('#').0.trim_end() }
+
+spec fn label_of(note: [u8]) -> [u8] {
+  body = body_of(note)
+  if body.find(':') is some(colon) { body[..colon + 1] } else { [] }
+}
+
+spec fn shorthand_of(note: [u8]) -> [u8] { body_of(note)[label_of(note).size..] }
+
+// The note with this text in place of its shorthand.
+spec fn with_shorthand(note: [u8], text: [u8]) -> [u8] {
+  label = label_of(note)
+  (if label.is_empty() { text } else { label + " " + text })
+    + if note.cut('#').1 is some(remark) { "  #" + remark } else { [] }
+}
+
 // Control characters are refused so that a file with bare CRs can't pass for a single line.
 fn plain_text(line: [u8], first_column: Int) -> Str {
+  claim if succeeds { result.bytes == line }
+  claim succeeds == (is_utf8(line) and every byte in line { byte >= ' ' or byte == '\t' })
+
   var at = 0, column = first_column
   while at < line.size {
     (char, size) = line.decode_char(at) else fail Flag { column, problem: :not_utf8 }
@@ -34,10 +56,37 @@ fn split_label(text: Str) -> (Str, Str) {
 }
 
 fn convert(line: [u8], column: Int, tolerance: Acute) -> Rewritten {
+  spec name = label_of(line)
+  spec written = shorthand_of(line)
+  spec is_blank =
+    plain_text(line, column) returns plain and plain.cut('#').0.chars.all(char => char.is_space())
+  spec has_entry = plain_text(line, column) succeeds and not is_blank
+  spec is_parsed = has_entry and labels.check(name, column, written) succeeds
+
+  // No flag is swallowed or changed on its way up.
+  claim if plain_text(line, column) fails flag { fails flag }
+  claim if has_entry and labels.check(name, column, written) fails flag { fails flag }
+  claim if is_parsed and notation.parse(written, column + name.char_count()) fails flag {
+    fails flag
+  }
+
+  // An entry is written out between its label and its comment, with a flag for each miss.
+  claim if is_parsed and notation.parse(written, column + name.char_count()) returns parsed {
+    succeeds
+      and result.text == with_shorthand(line, parsed.text())
+      and result.flags == parsed.misses(tolerance)
+      and result.unchecked == parsed.unchecked()
+  }
+
+  claim if is_blank { succeeds and result.text == line and result.flags.is_empty() }
+  claim if succeeds { not result.text.has('\n') }
+  claim if succeeds and result.text.starts_with("!") { line.starts_with("!") }
+
   (body, comment) = plain_text(line, column).cut('#')
   if body.chars.all(char => char.is_space()) { return Rewritten { text: line } }
 
   (label, shorthand) = split_label(body.trim_end())
+  prove label.bytes == label_of(line) and shorthand.bytes == shorthand_of(line)
   labels.check(label, column, shorthand)
   entry = notation.parse(shorthand, column + label.char_count())
   var text = if label.is_empty() { "{entry}" } else { "{label} {entry}" }
@@ -50,6 +99,24 @@ fn convert(line: [u8], column: Int, tolerance: Acute) -> Rewritten {
 }
 
 pub fn rewrite(line: [u8], tolerance: Acute) -> Rewritten {
+  // A flagged line can't be taken for a good one, nor a good one for a flagged one.
+  claim result.text.starts_with("!") == not result.flags.is_empty()
+
+  // One line in never gives two lines out.
+  claim if not line.has('\n') { not result.text.has('\n') }
+
+  // A line that can't be read is kept as it was. Nothing but the mark is added to any line.
+  spec note = note_of(line)
+  claim if convert(note, margin(line) + 1, tolerance) fails flag {
+    result.flags == [flag] and result.text == "! " + note
+  }
+
+  claim if convert(note, margin(line) + 1, tolerance) returns plain {
+    result.flags == plain.flags
+      and result.unchecked == plain.unchecked
+      and result.text == if plain.flags.is_empty() { plain.text } else { "! " + plain.text }
+  }
+
   trimmed = line.trim_end()
   start = trimmed.skip(0, mark_chars)
   unmarked = trimmed[start..]

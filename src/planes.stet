@@ -64,6 +64,7 @@ pub Plane is Shown {
     claim result.bytes.cut('/') is (dip, some(direction))
       and reads_as(dip, @dip, 2)
       and reads_as(direction, @direction, 3)
+    claim not result.has('\n')
 
     "{angles.written(@dip, 2)}/{angles.written(@direction, 3)}"
   }
