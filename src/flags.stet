@@ -33,6 +33,10 @@ pub table Quantity | phrase: Str {
 }
 
 pub fn Problem.message(self) -> Text {
+  claim if self is :leaves_plane(miss, _) {
+    result.starts_with("this lineation leaves its plane by {written(miss)}°")
+  }
+
   match self {
     :not_utf8 => "this isn't UTF-8 text"
     :control_character => "there's a control character here"

@@ -5,6 +5,7 @@ import cli
 import io
 import printf
 import ./angles { Acute }
+import ./flags { Flag }
 import ./notebook
 
 // Rewrites geologists' notes on planes and lineations in one convention, and flags impossible ones.
@@ -25,25 +26,89 @@ fn source_name(file: cli.FileOrDash?) -> Text {
   }
 }
 
-fn convert_notes(options: Options) -> Tally {
+fn print_flags(name: Str, line_number: Int, found: [Flag]) {
+  claim every flag in found {
+    any io.print_error(text) returned _ {
+      text == "{name}:{line_number}:{flag.column}: {flag.problem.message()}"
+    }
+  }
+
+  claim io.print_error.calls.size == found.size
+
+  for flag in found {
+    io.print_error("{name}:{line_number}:{flag.column}: {flag.problem.message()}")
+  }
+}
+
+// The claims below can name this, but not `add`.
+fn write_line(text: [u8], add: fn([u8]) fails io.Error) {
+  add(text)
+  add("\n")
+}
+
+// Whether no line has been flagged so far.
+spec fn is_clean() -> Bool {
+  every notebook.rewrite returned rewritten { rewritten.flags.is_empty() }
+}
+
+fn convert_lines(options: Options, add: fn([u8]) fails io.Error) -> Tally {
+  // Each line is rewritten, written and reported once, in that order and under its own number.
+  claim before write_line(text, _) {
+    write_line.calls.size + 1 == notebook.rewrite.calls.size
+      and last notebook.rewrite returned latest
+      and text == latest.text
+  }
+
+  claim before print_flags(_, line_number, found) {
+    line_number == notebook.rewrite.calls.size
+      and print_flags.calls.size + 1 == line_number
+      and last notebook.rewrite returned latest
+      and found == latest.flags
+  }
+
+  claim if succeeds {
+    write_line.calls.size == notebook.rewrite.calls.size
+      and print_flags.calls.size == notebook.rewrite.calls.size
+  }
+
+  claim if succeeds { (result.flagged == 0) == is_clean() }
+
   name = source_name(options.file)
   var tally = Tally {}
-  io.with_stdout(add => io.reader_or_stdin(options.file?.path()).each_line(line => {
+  io.reader_or_stdin(options.file?.path()).each_line(line => {
+    claim if succeeds {
+      any notebook.rewrite(given, _) returned _ { given == line }
+    }
+
     tally.lines += 1
     rewritten = notebook.rewrite(line, options.tolerance)
-    add(rewritten.text)
-    add("\n")
+    write_line(rewritten.text, add)
     tally.unchecked += rewritten.unchecked
     if not rewritten.flags.is_empty() { tally.flagged += 1 }
-    for flag in rewritten.flags {
-      io.print_error("{name}:{tally.lines}:{flag.column}: {flag.problem.message()}")
-    }
-  }))
+    print_flags(name, tally.lines, rewritten.flags)
+  })
 
   tally
 }
 
+fn convert_notes(options: Options) -> Tally {
+  var tally = Tally {}
+  io.with_stdout(add => { tally = convert_lines(options, add) })
+  tally
+}
+
 fn main() -> u8 {
+  // A run with a flag never looks like a success, even if it's cut short.
+  claim if result == 0 { is_clean() }
+  claim if convert_notes returned _ {
+    result == if is_clean() { 0 } else { 1 }
+  }
+
+  // Every line is held to the tolerance that the user gave.
+  claim before notebook.rewrite(_, tolerance) {
+    any cli.read<Options>(_, _, _, _, _) returned given { tolerance == given.tolerance }
+  }
+
   options = cli.read<Options>("outcrop") catch e { return cli.report(e) }
   tally = convert_notes(options) catch e { return io.report(2, "outcrop: {e}") }
   if tally.unchecked > 0 {
