@@ -62,9 +62,14 @@ fn skip_date(edit input: Tokens) {
 
 // Fails at the first measurement in a label. `column` is where the label starts in its line, and
 // `shorthand` is what follows it.
-pub fn check(label: Str, column: Int, shorthand: Str) {
+pub fn check(label: Str, column: Size, shorthand: Str) {
+  claim never panics
+  claim terminates
+
   var input = Tokens(label, column)
   while input.current.kind is not :end {
+    decreases input.left()
+
     skip_date(edit input)
 
     // "Flat Rock" is a place, so the word only counts if the lineations have no other plane.

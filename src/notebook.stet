@@ -4,6 +4,7 @@
 import ./angles { Acute }
 import ./flags { Flag }
 import ./labels
+import ./lineations
 import ./notation
 
 // `text` has no line ending. It's bytes, because a line that isn't UTF-8 is kept as it was.
@@ -34,12 +35,17 @@ spec fn with_shorthand(note: [u8], text: [u8]) -> [u8] {
 }
 
 // Control characters are refused so that a file with bare CRs can't pass for a single line.
-fn plain_text(line: [u8], first_column: Int) -> Str {
+fn plain_text(line: [u8], first_column: Size) -> Str {
+  proved require first_column + line.size <= 1 << 56
+  claim never panics
   claim if succeeds { result.bytes == line }
   claim succeeds == (is_utf8(line) and every byte in line { byte >= ' ' or byte == '\t' })
 
   var at = 0, column = first_column
   while at < line.size {
+    invariant column <= first_column + at
+    invariant is_utf8(line[..at])
+
     (char, size) = line.decode_char(at) else fail Flag { column, problem: :not_utf8 }
     if char < ' ' and char != '\t' { fail Flag { column, problem: :control_character } }
     at += size
@@ -55,7 +61,9 @@ fn split_label(text: Str) -> (Str, Str) {
   (text[..colon + 1], text[colon + 1..])
 }
 
-fn convert(line: [u8], column: Int, tolerance: Acute) -> Rewritten {
+fn convert(line: [u8], column: Size, tolerance: Acute) -> Rewritten {
+  proved require column + line.size <= 1 << 56
+
   spec name = label_of(line)
   spec written = shorthand_of(line)
   spec is_blank =
@@ -101,6 +109,10 @@ fn convert(line: [u8], column: Int, tolerance: Acute) -> Rewritten {
 pub fn rewrite(line: [u8], tolerance: Acute) -> Rewritten {
   // A flagged line can't be taken for a good one, nor a good one for a flagged one.
   claim result.text.starts_with("!") == not result.flags.is_empty()
+
+  // No line can stop the run, unless the floats in a miss are out of range.
+  claim never panics except [lineations.Lineation.miss]
+  claim terminates
 
   // One line in never gives two lines out.
   claim if not line.has('\n') { not result.text.has('\n') }
