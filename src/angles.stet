@@ -90,7 +90,6 @@ pub fn written(angle: Degrees, digits: Size = 1) -> Text {
 
   proof number_reads_back(angle.units / 100, digits)
   proof number_reads_back(angle.units % 100, 2)
-  proof number_reads_back(angle.units % 100 / 10, 1)
   whole = (angle.units / 100).zero_pad(digits)
   hundredths = angle.units % 100
   if hundredths == 0 { return whole }

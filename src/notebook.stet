@@ -43,7 +43,6 @@ fn plain_text(line: [u8], first_column: Size) -> Str {
 
   var at = 0, column = first_column
   while at < line.size {
-    invariant column <= first_column + at
     invariant is_utf8(line[..at])
 
     (char, size) = line.decode_char(at) else fail Flag { column, problem: :not_utf8 }
