@@ -5,7 +5,7 @@
 import ./angles { Degrees }
 import ./flags { Flag }
 import ./notation { compass_point, is_short_number, skip_separator }
-import ./tokens { Token, Tokens }
+import ./tokens { Token, Tokens, number_chars }
 
 // The point in "Loc. 90" is a number token too, though it has no digits.
 fn is_number(token: Token) -> Bool { token.kind is :number and token.text != "." }
@@ -60,21 +60,29 @@ fn skip_date(edit input: Tokens) {
   }
 }
 
+fn has_two_numbers(label: [u8]) -> Bool {
+  first = label.find_in(number_chars) else return false
+  label[label.skip(first, number_chars)..].find_in(number_chars) is not none
+}
+
 // Fails at the first measurement in a label. `column` is where the label starts in its line, and
 // `shorthand` is what follows it.
 pub fn check(label: Str, column: Size, shorthand: Str) {
   claim never panics
   claim terminates
 
+  // "Flat Rock" is a place, so the word only counts if the lineations have no other plane. Any
+  // other measurement has two numbers, which spares most labels the search.
+  if label.is_empty() { return }
+  lacks_plane = Tokens(shorthand, 1).current.spells("L")
+  if not lacks_plane and not has_two_numbers(label) { return }
+
   var input = Tokens(label, column)
   while input.current.kind is not :end {
     decreases input.left()
 
     skip_date(edit input)
-
-    // "Flat Rock" is a place, so the word only counts if the lineations have no other plane.
-    if starts_measurement(input)
-        or (notation.means_flat(input.current) and Tokens(shorthand, 1).current.spells("L")) {
+    if starts_measurement(input) or (lacks_plane and notation.means_flat(input.current)) {
       fail Flag { column: input.current.column, problem: :measurement_in_label }
     }
 

@@ -2,7 +2,7 @@
 // Spaces only matter between two numbers or two words, so N30E and N 30 E give the same tokens.
 import scan
 
-const number_chars = ascii_set("0123456789.")
+pub const number_chars = ascii_set("0123456789.")
 const letters = ascii_set_where(c => c is 'a'..='z' | 'A'..='Z')
 
 pub type Kind = number | word | symbol | end
