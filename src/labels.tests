@@ -67,6 +67,12 @@ test "ordinary labels are left alone" {
   ) is none
 }
 
+test "what could be a plane is flagged, even if it was meant as a name" {
+  expect flagged_at(each("Sample 12/3:", "Sample 101 2:", "Sample 3, 90 m:")) == 8
+}
+
+test "a date doesn't hide a strike that it runs into" { expect flagged_at("6/1/030 45NE:") == 5 }
+
 test "flat is only a plane if the lineations have no other" {
   expect flagged_at(each("Flat Rock:", "Mud flat 3:"), "45/120 L 120 45") is none
   expect flagged_at(each("flat slicks:", "Horizontal:"), " l 300 45") == 1

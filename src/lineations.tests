@@ -18,6 +18,11 @@ test "misses that can be worked out by hand" {
 
 test "a miss of 37.761° is rounded up" { expect Lineation(45, 0).miss(Plane(60, 0)) == 37.77 }
 
+// The true miss is about 0.000000015°, so this fails if the allowance for float error grows.
+test "a tiny miss isn't taken for float error" {
+  expect Lineation(0.01, 1).miss(Plane(1, 0)) == 0.01
+}
+
 test "lines along the strike and down the dip don't miss at all" (dip: Acute, direction: Bearing) {
   expect Lineation(direction, dip).miss(Plane(dip, direction)) == 0
   expect Lineation(angles.turn(direction, 90), 0).miss(Plane(dip, direction)) == 0

@@ -74,6 +74,23 @@ test "a lineation by itself is converted, and reported as unchecked" with scenar
   })
 }
 
+test "every lineation that has no plane is counted, even in a run that fails" with scenarios {
+  with_notes("L 10 10 L 20 20\nL 30 30\nflat L 40 0\n91/120\n", () => {
+    result = run_command("notes")
+    expect result.exit_code == 1
+    expect result.stderr.ends_with(
+      "\noutcrop: 3 lineations not checked, with no plane on the same line\noutcrop: 1 line flagged\n"
+    )
+  })
+}
+
+test "a file's name can't break a flag across two lines" with scenarios {
+  scenarios.run(main, autostart: false, files: [("a\nb", "91/120\n")], () => {
+    lines = run_command("'a\nb'").stderr.lines()
+    expect lines.size == 2 and lines[0].ends_with("b:1:1: a dip can't be more than 90°")
+  })
+}
+
 test "an empty file, a byte-order mark, CR LF and a missing last newline" with scenarios {
   with_notes("\u{feff}45/120\r\nflat", () => {
     expect run_command("notes") == CommandResult { stdout: "45/120\n00/000\n" }
