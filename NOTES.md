@@ -38,6 +38,7 @@
   flagged. So is a dip or a plunge with three digits, as in `L 45/030`, which looks back to front.
 - A miss that equals the tolerance passes. A billionth of a degree is allowed for float error.
 - A label ends at the first colon, and needs a measurement after it. A comment starts at the first `#`.
-- A line that isn't UTF-8, or has an ASCII control code below 32 other than a tab, is flagged.
-- Lines lose their indentation and trailing spaces, and end in LF.
+- A line that isn't UTF-8, or has an ASCII control code below 32 other than a tab, is flagged there,
+  even if it has an earlier mistake.
+- Lines lose their indentation and any ASCII whitespace at their end, even a CR, and end in LF.
 - Unchecked lineations don't change the exit code.
