@@ -40,5 +40,5 @@
 - A label ends at the first colon, and needs a measurement after it. A comment starts at the first `#`.
 - A line that isn't UTF-8, or has an ASCII control code below 32 other than a tab, is flagged there,
   even if it has an earlier mistake.
-- Lines lose their indentation and any ASCII whitespace at their end, even a CR, and end in LF.
+- Lines lose their indentation and any spaces, tabs, form feeds and CRs at their end, and end in LF.
 - Unchecked lineations don't change the exit code.
