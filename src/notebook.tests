@@ -48,6 +48,18 @@ test "a label can't hide a measurement or stand in for one" {
   expect outcome("a: N30E   # dip?") == "! a: N30E   # dip? @8"
 }
 
+test "a slash or a point beside a measurement doesn't hide it in a label" {
+  (line, column) = each(
+    ("S1/45/120 slicks: L 300 45", 2),
+    ("Stop 3/45/120: 30/200", 6),
+    ("45/120/30/200: flat", 1),
+    ("bed 030 90 / cleavage: 45/120", 5),
+    ("bed 30 90... slicks: L 120 10", 5),
+    ("Loc.030 45: 45/120", 4),
+  )
+  expect outcome(line) == "! {line} @{column}"
+}
+
 // Pieces of lines, since random bytes hardly ever parse.
 table Piece    | text: Str {
   plane        | "N30E 45SE"
