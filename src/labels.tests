@@ -1,25 +1,32 @@
+import time
+
 // Returns the column of the label's flag, if it gets one.
 fn flagged_at(label: Str, shorthand: Str = "45/120") -> Int? {
   check(label, 1, shorthand) catch flag { return flag.column }
   none
 }
 
+// One of each shape that the parser reads.
+const measurements: List<Text> = [
+  "N30E 45SE",
+  "030 45NE",
+  "30, 45 ne",
+  "45/120",
+  "5/S60E",
+  "030/45SE",
+  "30 90",
+  "30 0",
+  "030/90",
+  "30 90.0",
+  "N30E 90",
+  "L 300 45",
+  "l5/5",
+  "L 5, 5",
+  "L N60W 10",
+]
+
 test "a measurement is found wherever it is in a label" {
-  measurement = each(
-    "N30E 45SE",
-    "030 45NE",
-    "30, 45 ne",
-    "45/120",
-    "5/S60E",
-    "030/45SE",
-    "30 90",
-    "30 0",
-    "N30E 90",
-    "L 300 45",
-    "l5/5",
-    "L 5, 5",
-    "L N60W 10",
-  )
+  measurement = each(measurements)
   before = each("", "bedding ", "S1 ", "Grès 1, bed ", "(", "6/1/2027 ")
   expect flagged_at("{before}{measurement}{each(":", ", cleavage:", " slicks 2:", "):")}")
     == before.char_count() + 1
@@ -39,6 +46,67 @@ test "so is one that has a mistake in it" {
       "L 45/120:",
     )
   ) == 1
+}
+
+// Each ASCII symbol that a label can hold, alone, repeated and between spaces.
+fn joints() -> List<Text> {
+  ` !"$%&'()*+,-./;<=>?@[\]^_{|}~`.char_list()
+    .flat_map(symbol => ["{symbol}", "{symbol}{symbol}{symbol}", " {symbol} "])
+}
+
+// The flag may be a little off, if a neighbor and part of the measurement could be one as well.
+test "nothing beside a measurement hides it" {
+  measurement = each(measurements)
+  for joint in joints() {
+    for neighbor in ["", "bed", "S1", "3", "101", "3/4", "6/1/2027", "N", "L"] {
+      // A point between digits makes one number of them.
+      gap = if joint.ends_with(".") and neighbor.get(0) is some('0'..='9') { " " } else { "" }
+      for before in ["", "{neighbor}{joint}"] {
+        for after in ["", "{joint}{gap}{neighbor}"] {
+          expect flagged_at("{before}{measurement}{after}:") is some(column)
+            and column <= before.size + measurement.size
+        }
+      }
+    }
+  }
+}
+
+// Each day of a leap year, in each order and with or without padding. A year may be cut to any of
+// the two-digit numbers that the test below uses.
+fn written_dates() -> Set<Text> {
+  var dates = Set<Text>()
+  new_year = time.Date.of(2028, 1, 1) else panic("it's a date")
+  for offset in 0..366 {
+    date = new_year.plus_days(offset) else panic("it's in the same year")
+    for day in ["{date.day}", date.day.zero_pad(2)] {
+      for month in ["{date.month}", date.month.zero_pad(2)] {
+        dates.add("2028/{month}/{day}")
+        for year in ["2028", "00", "01", "12", "13", "29", "32", "90"] {
+          dates.extend(["{day}/{month}/{year}", "{month}/{day}/{year}"])
+        }
+      }
+    }
+  }
+
+  dates
+}
+
+test "three numbers between slashes pass just when they could be a date" {
+  dates = written_dates()
+  for date in dates {
+    expect flagged_at("{date}:") is none
+    expect flagged_at("Stop 101 {date}.:") is none
+  }
+
+  numbers = "0 00 1 01 001 1.5 12 13 29 32 90 120 12.5 2028".split(' ').list()
+  for first in numbers {
+    for second in numbers {
+      for third in numbers {
+        text = "{first}/{second}/{third}"
+        expect flagged_at("{text}:") == if dates.has(text) { none } else { 1 }
+      }
+    }
+  }
 }
 
 test "a number before a plane isn't taken for its strike" {
