@@ -30,6 +30,8 @@
 - Columns start at 1 and count characters, so a tab or a `°` is one column.
 - A dip along the strike is flagged at its letters, and a miss at the lineation's `L`.
 - A measurement in a label is flagged where it starts, and isn't checked until it's moved out.
+- A date in a label is a month up to 12 and a day up to 31, in either order, and then a year of two
+  or four digits, or else it's written as `2027/01/06`. So `Stop 3/45/120:` is flagged.
 - A line that can't be read gets one flag, for its first mistake, and is copied unconverted. A line
   whose lineations miss is converted, and gets a flag for each of them.
 - Letters are checked even on a flat or vertical plane, so `030 90NE` and `030 0NE` are flagged.

@@ -7,8 +7,10 @@ import ./flags { Flag }
 import ./notation { compass_point, is_short_number, skip_separator }
 import ./tokens { Token, Tokens, number_chars }
 
-// The point in "Loc. 90" is a number token too, though it has no digits.
-fn is_number(token: Token) -> Bool { token.kind is :number and token.text != "." }
+// A number token takes in the points beside it, but in "Loc.030" or "90..." they're punctuation.
+fn numeral(token: Token) -> Str { token.text.trim_chars(".") }
+
+fn is_number(token: Token) -> Bool { token.kind is :number and not numeral(token).is_empty() }
 
 fn eat_number(edit input: Tokens) -> Bool {
   if not is_number(input.current) { return false }
@@ -22,12 +24,14 @@ fn eat_quadrant(edit input: Tokens) -> Bool {
     and (input.eat("E") or input.eat("W"))
 }
 
+fn eat_bearing(edit input: Tokens) -> Bool { eat_number(edit input) or eat_quadrant(edit input) }
+
 // Two bare numbers are common in labels, as in "Stop 3, 15 m". They're only taken for a plane if
 // they'd be a whole one, as 30 90 is, or if they're written as a strike and a dip are: 030 45.
 fn is_bare_plane(strike: Token, dip: Token) -> Bool {
   if not is_short_number(dip) { return false }
-  strike.text.cut('.').0.size == 3
-    or (Degrees.read(dip.text) is some(angle) and (angle == 0 or angle == 90))
+  numeral(strike).cut('.').0.size == 3
+    or (Degrees.read(numeral(dip)) is some(angle) and (angle == 0 or angle == 90))
 }
 
 fn starts_measurement(start: Tokens) -> Bool {
@@ -40,22 +44,42 @@ fn starts_measurement(start: Tokens) -> Bool {
     return is_number(input.current)
   }
 
-  if input.eat("/") { return is_number(input.current) or eat_quadrant(edit input) }
+  if input.eat("/") { return eat_bearing(edit input) }
   _ = input.eat(",")
   second = input.current
   if not eat_number(edit input) { return false }
   if is_lineation or compass_point(input.current) is not none { return true }
 
   // In "Stop 101 45/120", the measurement starts at the second number.
-  not input.current.spells("/") and is_bare_plane(first, second)
+  is_bare_plane(first, second) and not (input.eat("/") and eat_bearing(edit input))
+}
+
+fn is_up_to(digits: Str, most: Int) -> Bool {
+  digits.size <= 2 and digits.parse_digits(10) is some(number) and 1 <= number <= most
+}
+
+fn is_month_and_day(month: Str, day: Str) -> Bool { is_up_to(month, 12) and is_up_to(day, 31) }
+
+fn is_year(digits: Str) -> Bool { digits.size is 2 | 4 and digits.parse_digits(10) is not none }
+
+// A year comes last, or else comes first and in full.
+fn is_date(first: Str, second: Str, third: Str) -> Bool {
+  if first.size == 4 { return is_year(first) and is_month_and_day(second, third) }
+  is_year(third) and (is_month_and_day(first, second) or is_month_and_day(second, first))
 }
 
 // Moves to the last number of a date such as 6/1/2027, whose other two would pass for a plane.
 fn skip_date(edit input: Tokens) {
+  claim input.left() <= (old input).left()
+
   if not is_number(input.current) { return }
   var ahead = copy input
   ahead.advance()
-  if ahead.eat("/") and eat_number(edit ahead) and ahead.eat("/") and is_number(ahead.current) {
+  if not ahead.eat("/") { return }
+  second = ahead.current
+  if eat_number(edit ahead)
+      and ahead.eat("/")
+      and is_date(numeral(input.current), numeral(second), numeral(ahead.current)) {
     input = ahead
   }
 }

@@ -124,6 +124,7 @@ test "ordinary labels are left alone" {
       "Stop 3, 15 m:",
       "Day 2, stop 90:",
       "Loc. 90:",
+      "Loc... 90:",
       "St. 3 N:",
       "Grid 452 318:",
       "2027-01-06:",
@@ -139,7 +140,10 @@ test "what could be a plane is flagged, even if it was meant as a name" {
   expect flagged_at(each("Sample 12/3:", "Sample 101 2:", "Sample 3, 90 m:")) == 8
 }
 
-test "a date doesn't hide a strike that it runs into" { expect flagged_at("6/1/030 45NE:") == 5 }
+test "a date doesn't hide a strike that it runs into" {
+  expect flagged_at("6/1/30 45NE:") == 5
+  expect flagged_at("6/1/030 45NE:") == 1
+}
 
 test "flat is only a plane if the lineations have no other" {
   expect flagged_at(each("Flat Rock:", "Mud flat 3:"), "45/120 L 120 45") is none
