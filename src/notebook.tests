@@ -60,6 +60,11 @@ test "a slash or a point beside a measurement doesn't hide it in a label" {
   expect outcome(line) == "! {line} @{column}"
 }
 
+test "a flat plane in a label is flagged, as 00/000 is" {
+  line = each("flat, cleavage: 45/120", "00/000, cleavage: 45/120")
+  expect outcome(line) == "! {line} @1"
+}
+
 // Pieces of lines, since random bytes hardly ever parse.
 table Piece    | text: Str {
   plane        | "N30E 45SE"
