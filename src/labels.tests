@@ -145,6 +145,26 @@ test "a date doesn't hide a strike that it runs into" {
   expect flagged_at("6/1/030 45NE:") == 1
 }
 
+test "a plane that's listed in a label is found, however it's written" {
+  plane = each(measurements + ["flat", "FLAT", "horizontal", "Horizontal", "00/000"])
+  before = each("", "S0 ", "bedding, ", "Flat Rock; ", "S0=")
+  after = each(", cleavage:", ";S1:", " , 2:")
+  expect flagged_at("{before}{plane}{after}", each("45/120", "flat L 0 0")) == before.size + 1
+}
+
+test "flat can be part of a name, or describe the plane after the colon" {
+  expect flagged_at(
+    each(
+      "Mud flat, bed 2:",
+      "Flat Rock, north end:",
+      "Flat 3, bed 2:",
+      "sub-horizontal, wet:",
+      "Thrust 2, flat:",
+      "flat:",
+    )
+  ) is none
+}
+
 test "flat is only a plane if the lineations have no other" {
   expect flagged_at(each("Flat Rock:", "Mud flat 3:"), "45/120 L 120 45") is none
   expect flagged_at(each("flat slicks:", "Horizontal:"), " l 300 45") == 1
