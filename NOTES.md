@@ -11,8 +11,9 @@
   the shape of a plane or a lineation is flagged, even if its angles are out of range. That also
   flags `Sample 12/3:` and `Stop 101 2:`, which could be planes. It lets through a date such as
   `6/1/2027`, and two bare numbers as in `Stop 3, 15 m:`, unless the second is 0 or 90. `flat` and
-  `horizontal` only count when the line's lineations have no other plane, so `Flat Rock: 45/120`
-  passes, and so does `flat, cleavage: 45/120`.
+  `horizontal` count when the line's lineations have no other plane, or when a comma or a semicolon
+  follows and no word or hyphen comes before, as in `S0 flat, S1: 45/120`. So `Mud flat, bed 2:`
+  passes as a place, but so does `bedding flat, cleavage:`, and `Flat, north end:` is flagged.
 
 ## Rules that must always hold
 1. However I write a plane or a line, I get the same output, even around north, and even if it's

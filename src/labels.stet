@@ -84,6 +84,12 @@ fn skip_date(edit input: Tokens) {
   }
 }
 
+// Whether the current word stands by itself in a list, as it does in "S0 flat, S1". It doesn't in
+// "Mud flat, bed 2" or "sub-horizontal, wet".
+fn is_listed(previous: Token, input: Tokens) -> Bool {
+  previous.kind is not :word and not previous.spells("-") and input.peek().text is "," | ";"
+}
+
 fn has_two_numbers(label: [u8]) -> Bool {
   first = label.find_in(number_chars) else return false
   label[label.skip(first, number_chars)..].find_in(number_chars) is not none
@@ -95,21 +101,23 @@ pub fn check(label: Str, column: Size, shorthand: Str) {
   claim never panics
   claim terminates
 
-  // "Flat Rock" is a place, so the word only counts if the lineations have no other plane. Any
-  // other measurement has two numbers, which spares most labels the search.
+  // "Flat Rock" is a place, so the word only counts if it's listed, or if the lineations have no
+  // other plane. Any other measurement has two numbers, which spares most labels the search.
   if label.is_empty() { return }
   lacks_plane = Tokens(shorthand, 1).current.spells("L")
-  if not lacks_plane and not has_two_numbers(label) { return }
+  if not (lacks_plane or label.has(',') or label.has(';') or has_two_numbers(label)) { return }
 
-  var input = Tokens(label, column)
+  var input = Tokens(label, column), previous = Token { kind: :end, text: "", column }
   while input.current.kind is not :end {
     decreases input.left()
 
     skip_date(edit input)
-    if starts_measurement(input) or (lacks_plane and notation.means_flat(input.current)) {
+    is_flat = notation.means_flat(input.current) and (lacks_plane or is_listed(previous, input))
+    if is_flat or starts_measurement(input) {
       fail Flag { column: input.current.column, problem: :measurement_in_label }
     }
 
+    previous = input.current
     input.advance()
   }
 }

@@ -165,7 +165,7 @@ test "flat can be part of a name, or describe the plane after the colon" {
   ) is none
 }
 
-test "flat is only a plane if the lineations have no other" {
+test "flat is always a plane if the lineations have no other" {
   expect flagged_at(each("Flat Rock:", "Mud flat 3:"), "45/120 L 120 45") is none
   expect flagged_at(each("flat slicks:", "Horizontal:"), " l 300 45") == 1
 }
