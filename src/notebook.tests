@@ -65,6 +65,13 @@ test "a flat plane in a label is flagged, as 00/000 is" {
   expect outcome(line) == "! {line} @1"
 }
 
+test "the start or the end of an accented word isn't taken for shorthand" {
+  label = each("Arrêt 3, 2 séries:", "Stopp 3, 2 nördlich:", "Kål 3 4:", "Grès 1 e 2:")
+  expect outcome("{label} 030 45SE") == "{label} 45/120"
+  expect rewrite("000 45 sédiment", 5).flags
+    == [Flag { column: 8, problem: :unexpected(:compass_point, "sédiment") }]
+}
+
 // Pieces of lines, since random bytes hardly ever parse.
 table Piece    | text: Str {
   plane        | "N30E 45SE"
