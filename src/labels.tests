@@ -156,6 +156,7 @@ test "flat can be part of a name, or describe the plane after the colon" {
   expect flagged_at(
     each(
       "Mud flat, bed 2:",
+      "Côté flat, bed 2:",
       "Flat Rock, north end:",
       "Flat 3, bed 2:",
       "sub-horizontal, wet:",

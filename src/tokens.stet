@@ -3,7 +3,16 @@
 import scan
 
 pub const number_chars = ascii_set("0123456789.")
-const letters = ascii_set_where(c => c is 'a'..='z' | 'A'..='Z')
+
+// Accented letters and loose accents count, or else the s of "séries" would pass for south.
+fn is_latin_letter(char: Char) -> Bool {
+  match char {
+    'a'..='z' | 'A'..='Z' => true
+    '×' | '÷' => false
+    'À'..='\u{2af}' | '\u{300}'..='\u{36f}' | '\u{1e00}'..='\u{1eff}' => true
+    else => false
+  }
+}
 
 pub type Kind = number | word | symbol | end
 
@@ -39,7 +48,7 @@ pub fn Tokens.advance(edit self) {
   start = @scanner.offset()
   kind: Kind = if not @scanner.eat_while(number_chars).is_empty() {
     :number
-  } else if not @scanner.eat_while(letters).is_empty() {
+  } else if not @scanner.eat_chars_while(is_latin_letter).is_empty() {
     :word
   } else if @scanner.next() is not none {
     :symbol
