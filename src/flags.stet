@@ -33,6 +33,8 @@ pub table Quantity | phrase: Str {
 }
 
 pub fn Problem.message(self) -> Text {
+  claim never panics
+  claim terminates
   claim if self is :leaves_plane(miss, _) {
     result.starts_with("this lineation leaves its plane by {written(miss)}°")
   }

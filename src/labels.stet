@@ -101,6 +101,10 @@ pub fn check(label: Str, column: Size, shorthand: Str) {
   claim never panics
   claim terminates
 
+  // The parser's claims are only about lines that get past this.
+  claim if label.is_empty() { succeeds }
+  claim succeeds or fails Flag { problem: :measurement_in_label, .. }
+
   // "Flat Rock" is a place, so the word only counts if it's listed, or if the lineations have no
   // other plane. Any other measurement has two numbers, which spares most labels the search.
   if label.is_empty() { return }

@@ -104,6 +104,11 @@ fn main() -> u8 {
     result == if is_clean() { 0 } else { 1 }
   }
 
+  // Nor does one that couldn't read to the end of the notes, or lost some of its output.
+  claim result == 2
+    or cli.read<Options> failed
+    or (io.Reader.each_line returned _ and io.with_stdout returned _)
+
   // Every line is held to the tolerance that the user gave.
   claim before notebook.rewrite(_, tolerance) {
     any cli.read<Options>(_, _, _, _, _) returned given { tolerance == given.tolerance }

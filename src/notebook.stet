@@ -40,6 +40,7 @@ fn plain_text(line: [u8], first_column: Size) -> Str {
   claim never panics
   claim if succeeds { result.bytes == line }
   claim succeeds == (is_utf8(line) and every byte in line { byte >= ' ' or byte == '\t' })
+  claim succeeds or fails Flag { problem: :not_utf8 | :control_character, .. }
 
   var at = 0, column = first_column
   while at < line.size {

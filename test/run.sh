@@ -30,5 +30,11 @@ expect_text err "in:4:8: a plane can't dip along its own strike"
 expect_exit 2 "$PROGRAM" missing
 expect_text err 'no such file or folder'
 
+# A failed read or write exits with 2, even if a line was flagged.
+expect_exit 2 sh -c '"$PROGRAM" < .'
+expect_text err 'standard input'
+expect_exit 2 sh -c '"$PROGRAM" in >&-'
+expect_text err 'standard output'
+
 expect_exit 0 "$PROGRAM" --help
 expect_text out usage
