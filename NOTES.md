@@ -3,10 +3,13 @@
 ## Open questions about the spec
 - **How near to the strike is "along" it?** Compass letters are rough, so `N30E 45NE` is the usual
   form of this mistake, though NE is 15° off that strike. Letters are flagged when they're nearer to
-  the strike than to either way that the plane could dip. That also flags `N30E 45S`. A tie, as in
-  `N45E 45S`, names one side clearly and is accepted.
+  the strike than to either way that the plane could dip. That also flags `N40E 45S` and `N50E 45E`,
+  though each plainly picks a side. A tie, as in `N45E 45S`, is accepted. The alternative is to let a
+  single letter pick a side unless it's very near the strike.
 - **Is a lineation's "stated plane" ever on another line?** Here it's only the plane on the same
-  line. A lineation by itself is converted, and the run says how many went unchecked.
+  line. A lineation by itself is converted, and the run says how many went unchecked. So `45/120`
+  with `L 300 45` on the next line exits with 0, though they're 90° apart. The alternatives are to
+  check it against the plane above, or to flag it.
 - **When is part of a label a measurement?** A label isn't converted or checked, so one that holds
   the shape of a plane or a lineation is flagged, even if its angles are out of range. That also
   flags `Sample 12/3:` and `Stop 101 2:`, which could be planes. It lets through a date such as
@@ -14,6 +17,11 @@
   `horizontal` count when the line's lineations have no other plane, or when a comma or a semicolon
   follows and no word or hyphen comes before, as in `S0 flat, S1: 45/120`. So `Mud flat, bed 2:`
   passes as a place, but so does `bedding flat, cleavage:`, and `Flat, north end:` is flagged.
+- **Should a label be searched for shorthand that the grammar doesn't have?** It isn't, so
+  `030-45NE, cleavage: 45/120` and `N30E dip 45NE, cleavage: 45/120` pass. So does a plane that could
+  be the end of a date, as in `S1/12/45:`. A wider search would flag names such as `Core 101-2W:`.
+- **Can `#` number a station?** It always starts a comment, so `#12: N30E 45NE` is copied unchecked,
+  and `Stop #3: 45/120` is flagged. The alternative is that `#` before a digit is part of a label.
 
 ## Rules that must always hold
 1. However I write a plane or a line, I get the same output, even around north, and even if it's
