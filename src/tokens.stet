@@ -44,6 +44,8 @@ pub fn Tokens.new(text: Str, column: Size) -> Tokens {
 pub spec fn Tokens.left(self) -> Int { @scanner.remaining() + Int(@current.kind is not :end) }
 
 pub fn Tokens.advance(edit self) {
+  claim @left() <= (old self).left() - Int((old self).current.kind is not :end)
+
   @column += @scanner.eat_chars_while(c => c.is_space()).char_count()
   start = @scanner.offset()
   kind: Kind = if not @scanner.eat_while(number_chars).is_empty() {
