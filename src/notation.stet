@@ -176,6 +176,7 @@ fn read_plane(edit input: Tokens) -> Plane {
 }
 
 fn read_lineation(edit input: Tokens) -> Noted {
+  claim if succeeds { input.left() < (old input).left() }
   claim never fails Flag { problem: :along_strike(_, _), .. }
   claim match grammar.lineation_at(old input) {
     some((noted, rest)) => succeeds and result == noted and identical(input, rest)
@@ -209,6 +210,7 @@ pub fn parse(text: Str, column: Size = 1) -> Entry {
   var entry = Entry { plane, lineations: [] }
   spec all = grammar.lineations_from(input)
   while input.eat(",") or input.current.spells("L") {
+    decreases input.left()
     invariant entry.plane == plane
     invariant match grammar.lineations_from(input) {
       some(rest) => all == some(entry.lineations + rest)
