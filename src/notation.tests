@@ -30,6 +30,22 @@ test "a dip along the strike is flagged at its letters" {
   expect converted(each("360 90 S", "N0W 0  S")) == "8: {reason} 090 or 270, not S"
 }
 
+test "a lone letter picks a side of a diagonal strike" {
+  expect converted(each("N40E 45S", "S40W 45s")) == "45/130"
+  expect converted("N60E 45E") == "45/150"
+  expect converted("S40W 45n") == "45/310"
+  expect converted("340 30W") == "30/250"
+  expect converted("N40E 90S") == "90/130"
+  expect converted("N40E 0S") == "00/000"
+  expect converted("022.51 45N") == "45/292.51"
+  expect converted("067.49 45E") == "45/157.49"
+}
+
+test "a lone letter within 22.5° of the strike is flagged, and so are longer ones nearer than 45°" {
+  text = each("022.5 45N", "067.5 45E", "N10W 45S", "N80E 90W", "N30E 45NE", "N10E 45NE")
+  expect converted(text).contains("a plane can't dip along its own strike")
+}
+
 test "a form that could mean two planes isn't guessed at" {
   expect converted(each("030 45", "030/45", "120/45")).starts_with("7: which way does it dip?")
   expect converted("30/80E").starts_with("6: dip/bearing takes no compass letters")
