@@ -93,7 +93,7 @@ pub spec fn strike_first_at(input: Tokens) -> (Plane, Tokens)? {
     return if dip == 0 or dip == 90 { (Plane(dip, right), rest) } else { none }
   }
 
-  if runs_along(strike, point.bearing) { return none }
+  if runs_along(strike, point) { return none }
   nearer = if apart(right, point.bearing) < apart(left, point.bearing) { right } else { left }
   (Plane(dip, nearer), rest.rest())
 }
@@ -108,7 +108,7 @@ pub spec fn along_strike_at(input: Tokens) -> Flag? {
   if is_dip_first(input) { return none }
   (strike, _, rest) = try pair_at(input)
   point = try point_of(rest.current)
-  if not runs_along(strike, point.bearing) { return none }
+  if not runs_along(strike, point) { return none }
   Flag { column: rest.current.column, problem: :along_strike(strike, point) }
 }
 

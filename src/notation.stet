@@ -147,7 +147,7 @@ fn read_strike_and_dip(edit input: Tokens) -> Plane {
   }
 
   input.advance()
-  Plane.from_strike(strike, dip, toward.bearing) catch _ {
+  Plane.from_strike(strike, dip, toward) catch _ {
     fail flag(letters, :along_strike(strike, toward))
   }
 }

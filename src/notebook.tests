@@ -174,9 +174,11 @@ test "letters along a drawn strike are flagged at their column" (drawn: Sample) 
   sample = Sample { ..drawn, uses_strike: true }
   index = sample.parts().find_where(part => part.role is :letters) else panic("it has a strike")
   for position, point in CompassPoint.all {
-    off_strike = (2250 * position - sample.strike()).floor_mod(18_000)
+    clockwise = (2250 * position - sample.strike()).floor_mod(18_000)
+    off_strike = min(clockwise, 18_000 - clockwise)
+    is_lone = position % 4 == 0
     letters = point.name.upper_ascii()
-    if off_strike < 4500 or off_strike > 13_500 {
+    if off_strike <= 2250 or (off_strike < 4500 and not is_lone) {
       expect problem_with(sample, index, letters, replacing: 1)
         == :along_strike(Degrees.units(sample.strike()), point)
     } else {

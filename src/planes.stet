@@ -1,5 +1,5 @@
 // A rock surface, kept in the one form that all of its notations share.
-import ./angles { Acute, Bearing, apart, reads_as }
+import ./angles { Acute, Bearing, CompassPoint, apart, reads_as }
 
 // `direction` is the downhill bearing. A flat plane has none and a vertical one has two, so the
 // claims choose, and then two Planes are equal exactly when they're the same surface.
@@ -21,16 +21,17 @@ pub fn Plane.new(dip: Acute, direction: Bearing) -> Plane {
   Plane { dip, direction: if dip == 90 { angles.axis(direction) } else { direction } }
 }
 
-// Whether a bearing is nearer to one end of the strike than to either way that a plane could dip.
-pub spec fn runs_along(strike: Bearing, toward: Bearing) -> Bool {
-  apart(strike, toward) < 45 or apart(strike, toward) > 135
+// Whether compass letters are too near to either end of the strike to name a side of it.
+pub spec fn runs_along(strike: Bearing, letters: CompassPoint) -> Bool {
+  off_strike = min(apart(strike, letters.bearing), 180 - apart(strike, letters.bearing))
+  if letters is :n | :e | :s | :w { off_strike <= 22.5 } else { off_strike < 45 }
 }
 
-// `toward` is the rough downhill bearing that the compass letters give. It only picks a side of the
+// `toward` is the rough way downhill that the compass letters give. It only picks a side of the
 // strike, so a flat or vertical plane can do without it. If it's given, it has to make sense.
-pub fn Plane.from_strike(strike: Bearing, dip: Acute, toward: Bearing?) -> Plane {
+pub fn Plane.from_strike(strike: Bearing, dip: Acute, toward: CompassPoint?) -> Plane {
   claim match toward {
-    some(bearing) => if runs_along(strike, bearing) {
+    some(letters) => if runs_along(strike, letters) {
       fails StrikeError.along_strike
     } else {
       succeeds
@@ -43,8 +44,13 @@ pub fn Plane.from_strike(strike: Bearing, dip: Acute, toward: Bearing?) -> Plane
 
   // The plane is never tipped away from where the geologist said that it goes down.
   claim if succeeds and 0 < dip < 90 {
-    toward is some(bearing) and apart(result.direction, bearing) <= 45
+    toward is some(letters)
+      and apart(result.direction, letters.bearing) < 67.5
+      and (letters is :n | :e | :s | :w or apart(result.direction, letters.bearing) <= 45)
   }
+
+  // However many letters there are, they never pass within 22.5° of the strike.
+  claim if succeeds and toward is some(letters) { 22.5 < apart(strike, letters.bearing) < 157.5 }
 
   right = angles.turn(strike, 90)
   downhill = toward else {
@@ -52,7 +58,7 @@ pub fn Plane.from_strike(strike: Bearing, dip: Acute, toward: Bearing?) -> Plane
     return Plane(dip, right)
   }
 
-  clockwise_from_strike = angles.turn(downhill, -strike)
+  clockwise_from_strike = angles.turn(downhill.bearing, -strike)
   if 45 <= clockwise_from_strike <= 135 { return Plane(dip, right) }
   if 225 <= clockwise_from_strike <= 315 { return Plane(dip, angles.turn(strike, -90)) }
   fail StrikeError.along_strike
@@ -72,8 +78,15 @@ pub Plane is Shown {
 
 // A strike from either end, with any letters that point downhill, gives the same plane as the dip
 // and the downhill bearing do.
-pub proof fn notations_agree(dip: Acute, direction: Bearing, strike: Bearing, toward: Bearing) {
-  require apart(strike, direction) == 90 and apart(toward, direction) <= 45
+pub proof fn notations_agree(
+  dip: Acute,
+  direction: Bearing,
+  strike: Bearing,
+  toward: CompassPoint,
+) {
+  require apart(strike, direction) == 90
+  require apart(toward.bearing, direction) <= 45
+    or (toward is :n | :e | :s | :w and apart(toward.bearing, direction) < 67.5)
 
   claim Plane.from_strike(strike, dip, toward) == Plane(dip, direction)
 }

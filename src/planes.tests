@@ -1,7 +1,5 @@
-import ./angles { CompassPoint }
-
 fn struck(strike: Bearing, dip: Acute, toward: CompassPoint) -> Text {
-  "{Plane.from_strike(strike, dip, toward.bearing)}"
+  "{Plane.from_strike(strike, dip, toward)}"
 }
 
 test "either end of the strike gives the same plane" {
