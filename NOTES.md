@@ -1,11 +1,6 @@
 # Notes
 
 ## Open questions about the spec
-- **How near to the strike is "along" it?** Compass letters are rough, so `N30E 45NE` is the usual
-  form of this mistake, though NE is 15° off that strike. Letters are flagged when they're nearer to
-  the strike than to either way that the plane could dip. That also flags `N40E 45S` and `N50E 45E`,
-  though each plainly picks a side. A tie, as in `N45E 45S`, is accepted. The alternative is to let a
-  single letter pick a side unless it's very near the strike.
 - **Is a lineation's "stated plane" ever on another line?** Here it's only the plane on the same
   line. A lineation by itself is converted, and the run says how many went unchecked. So `45/120`
   with `L 300 45` on the next line exits with 0, though they're 90° apart. The alternatives are to
@@ -27,8 +22,9 @@
 1. However I write a plane or a line, I get the same output, even around north, and even if it's
    flat or vertical.
 2. What comes out is the plane or the line that I measured: nothing is rounded, flipped or guessed.
-3. A plane that dips along its own strike is always flagged, and never repaired. A plane whose
-   letters do point downhill is never flagged for that.
+3. A plane that dips along its own strike is always flagged, and never repaired. That includes any
+   letters within 22.5° of the strike. A plane whose letters do point downhill is never flagged for
+   that, and an accepted plane always dips to the side that my letters name.
 4. A lineation is flagged exactly when it leaves its plane by more than my tolerance, and I'm told
    by how much.
 5. Every flag points at the line and the column of the mistake, and a run with a flag never looks

@@ -59,9 +59,11 @@ pub fn Plane.from_strike(strike: Bearing, dip: Acute, toward: CompassPoint?) -> 
   }
 
   clockwise_from_strike = angles.turn(downhill.bearing, -strike)
-  if 45 <= clockwise_from_strike <= 135 { return Plane(dip, right) }
-  if 225 <= clockwise_from_strike <= 315 { return Plane(dip, angles.turn(strike, -90)) }
-  fail StrikeError.along_strike
+  off_strike = min(clockwise_from_strike % 180, 180 - clockwise_from_strike % 180)
+  is_lone_letter = downhill is :n | :e | :s | :w
+  picks_side = if is_lone_letter { off_strike > 22.5 } else { off_strike >= 45 }
+  if not picks_side { fail StrikeError.along_strike }
+  Plane(dip, if clockwise_from_strike < 180 { right } else { angles.turn(strike, -90) })
 }
 
 // The output convention: dip, and then downhill bearing, as in 45/120.

@@ -13,15 +13,23 @@ test "a plane can dip to the north, or just either side of it" {
   expect struck(270.01, 5, :n) == "05/000.01"
 }
 
-test "letters that are nearer to the strike than to the dip are refused" {
+test "letters that run along the strike are refused" {
   expect struck(45, each(0, 45, 90), each(:ne, :sw)) fails :along_strike
-  expect struck(30, 45, each(:ne, :sw, :n, :s)) fails :along_strike
+  expect struck(30, 45, each(:ne, :sw)) fails :along_strike
+  expect struck(each(22.5, 157.5), each(0, 45, 90), each(:n, :s)) fails :along_strike
   expect struck(each(359, 0, 1), 45, each(:n, :s)) fails :along_strike
 }
 
 test "letters that are halfway between still pick a side" {
   expect struck(45, 60, each(:e, :s)) == "60/135"
-  expect struck(44.99, 60, :s) fails :along_strike
+  expect struck(0, 60, each(:ne, :se)) == "60/090"
+  expect struck(0.01, 60, :ne) fails :along_strike
+}
+
+test "a lone letter can be nearer to the strike than to the dip" {
+  expect struck(30, 45, :n) == "45/300"
+  expect struck(30, 45, :s) == "45/120"
+  expect struck(44.99, 60, :s) == "60/134.99"
 }
 
 test "only flat and vertical planes can do without letters" {
