@@ -9,39 +9,30 @@ pub data Noted { lineation: Lineation, column: Int }
 
 pub data Entry { plane: Plane?, lineations: List<Noted> }
 
-// The lineations that have no plane to be checked against.
-pub fn Entry.unchecked(self) -> Size {
-  if @plane is none { @lineations.size } else { 0 }
-}
-
-pub fn Entry.misses(self, tolerance: Acute) -> List<Flag> {
-  claim if @plane is none { result.is_empty() }
-
+// `plane_line` is the number of the plane's line, if that isn't the lineations' own.
+pub fn misses(measured: [Noted], plane: Plane, tolerance: Acute, plane_line: Int?) -> List<Flag> {
   // Each lineation that's too far out is flagged at its own column, with its miss, and no other is.
-  claim if @plane is some(plane) {
-    every noted in @lineations {
-      if noted.lineation.miss(plane) > tolerance {
-        result.has(Flag {
-          column: noted.column,
-          problem: :leaves_plane(noted.lineation.miss(plane), tolerance),
-        })
-      }
+  claim every noted in measured {
+    if noted.lineation.miss(plane) > tolerance {
+      result.has(Flag {
+        column: noted.column,
+        problem: :leaves_plane(noted.lineation.miss(plane), tolerance, plane_line),
+      })
     }
   }
 
-  claim if @plane is some(plane) {
-    result.size == @lineations.count(noted => noted.lineation.miss(plane) > tolerance)
-  }
+  claim result.size == measured.count(noted => noted.lineation.miss(plane) > tolerance)
 
   // Nobody is sent back to the outcrop over a miss that they said was acceptable.
-  claim every flag in result { flag.problem is :leaves_plane(miss, _) and miss > tolerance }
+  claim every flag in result {
+    flag.problem is :leaves_plane(miss, _, _) and miss > tolerance
+  }
 
-  plane = @plane else return []
   var found = List<Flag>()
-  for noted in @lineations {
+  for noted in measured {
     miss = noted.lineation.miss(plane)
     if miss > tolerance {
-      found.push(Flag { column: noted.column, problem: :leaves_plane(miss, tolerance) })
+      found.push(Flag { column: noted.column, problem: :leaves_plane(miss, tolerance, plane_line) })
     }
   }
 

@@ -15,7 +15,7 @@ pub type Problem =
   | no_side
   | letters_after_bearing
   | along_strike(strike: Bearing, toward: CompassPoint)
-  | leaves_plane(miss: Acute, tolerance: Acute)
+  | leaves_plane(miss: Acute, tolerance: Acute, plane_line: Int?)  // It's none on the same line.
 
 pub table Wanted | phrase: Str {
   bearing        | "a bearing such as 030 or N30E"
@@ -35,7 +35,7 @@ pub table Quantity | phrase: Str {
 pub fn Problem.message(self) -> Text {
   claim never panics
   claim terminates
-  claim if self is :leaves_plane(miss, _) {
+  claim if self is :leaves_plane(miss, _, _) {
     result.starts_with("this lineation leaves its plane by {written(miss)}°")
   }
 
@@ -59,7 +59,10 @@ pub fn Problem.message(self) -> Text {
       "a plane can't dip along its own strike: this one must dip toward {written(one_way, 3)} "
         + "or {written(angles.turn(one_way, 180), 3)}, not {toward.name.upper_ascii()}"
     }
-    :leaves_plane(miss, tolerance) => "this lineation leaves its plane by {written(miss)}°, "
-      + "and the tolerance is {written(tolerance)}°"
+    :leaves_plane(miss, tolerance, plane_line) => {
+      place = if plane_line is some(number) { " (the plane is on line {number})" } else { "" }
+      "this lineation leaves its plane by {written(miss)}°, "
+        + "and the tolerance is {written(tolerance)}°{place}"
+    }
   }
 }

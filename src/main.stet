@@ -7,6 +7,7 @@ import printf
 import ./angles { Acute }
 import ./flags { Flag }
 import ./notebook
+import ./reach { PlaneAbove }
 
 // Rewrites geologists' notes on planes and lineations in one convention, and flags impossible ones.
 data Options {
@@ -74,18 +75,19 @@ fn convert_lines(options: Options, add: fn([u8]) fails io.Error) -> Tally {
   claim if succeeds { (result.flagged == 0) == is_clean() }
 
   name = source_name(options.file)
-  var tally = Tally {}
+  var tally = Tally {}, above: PlaneAbove? = none
   io.reader_or_stdin(options.file?.path()).each_line(line => {
     claim if succeeds {
-      any notebook.rewrite(given, _) returned _ { given == line }
+      any notebook.rewrite(given, _, _) returned _ { given == line }
     }
 
     tally.lines += 1
-    rewritten = notebook.rewrite(line, options.tolerance)
+    rewritten = notebook.rewrite(line, options.tolerance, above)
     write_line(rewritten.text, add)
     tally.unchecked += rewritten.unchecked
     if not rewritten.flags.is_empty() { tally.flagged += 1 }
     print_flags(name, tally.lines, rewritten.flags)
+    reach.apply(edit above, rewritten.effect, tally.lines)
   })
 
   tally
@@ -110,7 +112,7 @@ fn main() -> u8 {
     or (io.Reader.each_line returned _ and io.with_stdout returned _)
 
   // Every line is held to the tolerance that the user gave.
-  claim before notebook.rewrite(_, tolerance) {
+  claim before notebook.rewrite(_, tolerance, _) {
     any cli.read<Options>(_, _, _, _, _) returned given { tolerance == given.tolerance }
   }
 
@@ -118,7 +120,7 @@ fn main() -> u8 {
   tally = convert_notes(options) catch e { return io.report(2, "outcrop: {e}") }
   if tally.unchecked > 0 {
     count = tally.unchecked.with_noun("lineation", "lineations")
-    io.print_error("outcrop: {count} not checked, with no plane on the same line")
+    io.print_error("outcrop: {count} not checked, with no plane on the same line or in reach above")
   }
 
   if tally.flagged == 0 { return 0 }

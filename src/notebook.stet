@@ -1,4 +1,4 @@
-// Rewrites one line of a notebook. Lines don't depend on each other.
+// Rewrites one line of a notebook. All that it needs from the lines above is the plane in reach.
 //
 //   line = ["!"] [[label ":"] entry] ["#" comment]
 import ./angles { Acute }
@@ -6,9 +6,10 @@ import ./flags { Flag }
 import ./labels
 import ./lineations
 import ./notation
+import ./reach { Effect, PlaneAbove }
 
 // `text` has no line ending. It's bytes, because a line that isn't UTF-8 is kept as it was.
-pub data Rewritten { text: List<u8>, flags: List<Flag> = [], unchecked: Size = 0 }
+pub data Rewritten { text: List<u8>, flags: List<Flag> = [], unchecked: Size = 0, effect: Effect }
 
 // A flagged line starts with this, so that it can't be taken for a good one. It's skipped when it's
 // read, so a geologist can mend the output and run it through again.
@@ -61,7 +62,7 @@ fn split_label(text: Str) -> (Str, Str) {
   (text[..colon + 1], text[colon + 1..])
 }
 
-fn convert(line: [u8], column: Size, tolerance: Acute) -> Rewritten {
+fn convert(line: [u8], column: Size, tolerance: Acute, above: PlaneAbove?) -> Rewritten {
   proved require column + line.size <= 1 << 56
 
   spec name = label_of(line)
@@ -80,18 +81,26 @@ fn convert(line: [u8], column: Size, tolerance: Acute) -> Rewritten {
 
   // An entry is written out between its label and its comment, with a flag for each miss.
   claim if is_parsed and notation.parse(written, column + name.char_count()) returns parsed {
+    verdict = reach.check(parsed, name, above, tolerance)
     succeeds
       and result.text == with_shorthand(line, parsed.text())
-      and result.flags == parsed.misses(tolerance)
-      and result.unchecked == parsed.unchecked()
+      and result.flags == verdict.flags
+      and result.unchecked == verdict.unchecked
+      and result.effect == verdict.effect
   }
 
   claim if is_blank { succeeds and result.text == line and result.flags.is_empty() }
+  claim if is_blank {
+    succeeds and result.effect == if line.has('#') { :keeps } else { :ends }
+  }
+
   claim if succeeds { not result.text.has('\n') }
   claim if succeeds and result.text.starts_with("!") { line.starts_with("!") }
 
   (body, comment) = plain_text(line, column).cut('#')
-  if body.chars.all(char => char.is_space()) { return Rewritten { text: line } }
+  if body.chars.all(char => char.is_space()) {
+    return Rewritten { text: line, effect: if comment is none { :ends } else { :keeps } }
+  }
 
   (label, shorthand) = split_label(body.trim_end())
   prove label.bytes == label_of(line) and shorthand.bytes == shorthand_of(line)
@@ -99,14 +108,16 @@ fn convert(line: [u8], column: Size, tolerance: Acute) -> Rewritten {
   entry = notation.parse(shorthand, column + label.char_count())
   var text = if label.is_empty() { "{entry}" } else { "{label} {entry}" }
   if comment is some(remark) { text.add("  #{remark}") }
+  verdict = reach.check(entry, label, above, tolerance)
   Rewritten {
     text: text.into_bytes(),
-    flags: entry.misses(tolerance),
-    unchecked: entry.unchecked(),
+    flags: verdict.flags,
+    unchecked: verdict.unchecked,
+    effect: verdict.effect,
   }
 }
 
-pub fn rewrite(line: [u8], tolerance: Acute) -> Rewritten {
+pub fn rewrite(line: [u8], tolerance: Acute, above: PlaneAbove? = none) -> Rewritten {
   // A flagged line can't be taken for a good one, nor a good one for a flagged one.
   claim result.text.starts_with("!") == not result.flags.is_empty()
 
@@ -117,23 +128,25 @@ pub fn rewrite(line: [u8], tolerance: Acute) -> Rewritten {
   // One line in never gives two lines out.
   claim if not line.has('\n') { not result.text.has('\n') }
 
-  // A line that can't be read is kept as it was. Nothing but the mark is added to any line.
+  // A line that can't be read is kept as it was. It may have held a plane, so it ends the reach of
+  // the one above. Nothing but the mark is added to any line.
   spec note = note_of(line)
-  claim if convert(note, margin(line) + 1, tolerance) fails flag {
-    result.flags == [flag] and result.text == "! " + note
+  claim if convert(note, margin(line) + 1, tolerance, above) fails flag {
+    result.flags == [flag] and result.text == "! " + note and result.effect is :ends
   }
 
-  claim if convert(note, margin(line) + 1, tolerance) returns plain {
+  claim if convert(note, margin(line) + 1, tolerance, above) returns plain {
     result.flags == plain.flags
       and result.unchecked == plain.unchecked
+      and result.effect == plain.effect
       and result.text == if plain.flags.is_empty() { plain.text } else { "! " + plain.text }
   }
 
   trimmed = line.trim_end()
   start = trimmed.skip(0, mark_chars)
   unmarked = trimmed[start..]
-  converted = convert(unmarked, start + 1, tolerance) catch flag {
-    Rewritten { text: unmarked, flags: [flag] }
+  converted = convert(unmarked, start + 1, tolerance, above) catch flag {
+    Rewritten { text: unmarked, flags: [flag], effect: :ends }
   }
 
   if converted.flags.is_empty() { return converted }

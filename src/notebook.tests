@@ -1,5 +1,6 @@
 import ./angles { CompassPoint, Degrees }
 import ./flags { Problem }
+import ./planes { Plane }
 import ./samples { Role, Sample }
 
 // Returns the rewritten line, and then the column of each flag.
@@ -72,6 +73,26 @@ test "the start or the end of an accented word isn't taken for shorthand" {
     == [Flag { column: 8, problem: :unexpected(:compass_point, "sédiment") }]
 }
 
+test "only the very label of the plane's line continues it, or none" {
+  above = PlaneAbove { plane: Plane(45, 120), label: "A1:", line_number: 7 }
+  expect rewrite(each("A1: L 300 45", "    L 300 45", "!A1:L 300 45"), 5, above).flags
+    == [Flag { column: 5, problem: :leaves_plane(90, 5, 7) }]
+
+  other = "{each("a1:", "A1 :", "A:", "A11:", ":", `"A1":`)} L 300 45"
+  expect rewrite(other, 5, above) == Rewritten { text: other.bytes, unchecked: 1, effect: :ends }
+}
+
+test "a label is searched even if it repeats that of the plane above" {
+  above = PlaneAbove { plane: Plane(45, 120), label: "Flat Rock:", line_number: 1 }
+  expect rewrite("Flat Rock: L 120 45", 5, above).flags
+    == [Flag { column: 1, problem: :measurement_in_label }]
+}
+
+test "a comment keeps a plane in reach, unless it's flagged, and a blank line doesn't" {
+  expect rewrite(each("#", " # 60/200", "! # wet", "\u{a0}# wet"), 5).effect == :keeps
+  expect rewrite(each("", " \t", "!", "\u{a0}", "# \u{1b}", "A1:", "L 120"), 5).effect == :ends
+}
+
 // Pieces of lines, since random bytes hardly ever parse.
 table Piece    | text: Str {
   plane        | "N30E 45SE"
@@ -98,8 +119,12 @@ test "a second run changes nothing, and flags the same problems" (pieces: List<P
 test "bytes that aren't plain text are flagged, and kept" {
   not_utf8: List<u8> = [0xb0]
   line = concat(["030° 45", not_utf8, "SE"])
-  expect rewrite(line, 5)
-    == Rewritten { text: concat(["! ", line]), flags: [Flag { column: 8, problem: :not_utf8 }] }
+  expect rewrite(line, 5) == Rewritten {
+    text: concat(["! ", line]),
+    flags: [Flag { column: 8, problem: :not_utf8 }],
+    effect: :ends,
+  }
+
   expect rewrite("030\r45SE", 5).flags == [Flag { column: 4, problem: :control_character }]
 }
 
@@ -119,7 +144,7 @@ test "a drawn line is converted, and each miss is flagged at its L" (
     == (if misses.is_empty() { "" } else { "! " }) + sample.converted()
   expect rewritten.flags == misses.map(miss => Flag {
     column: miss.column,
-    problem: :leaves_plane(Degrees.units(miss.units), tolerance),
+    problem: :leaves_plane(Degrees.units(miss.units), tolerance, none),
   })
 }
 
