@@ -74,6 +74,16 @@ fn convert_lines(options: Options, add: fn([u8]) fails io.Error) -> Tally {
 
   claim if succeeds { (result.flagged == 0) == is_clean() }
 
+  // The first line has no plane in reach, and each other has just what the line before it left.
+  claim before notebook.rewrite(_, _, given) {
+    if notebook.rewrite.calls.size == 0 {
+      given is none
+    } else {
+      last notebook.rewrite(_, _, earlier) returned latest
+        and given == reach.after_line(earlier, latest.effect, notebook.rewrite.calls.size)
+    }
+  }
+
   name = source_name(options.file)
   var tally = Tally {}, above: PlaneAbove? = none
   io.reader_or_stdin(options.file?.path()).each_line(line => {
@@ -87,7 +97,7 @@ fn convert_lines(options: Options, add: fn([u8]) fails io.Error) -> Tally {
     tally.unchecked += rewritten.unchecked
     if not rewritten.flags.is_empty() { tally.flagged += 1 }
     print_flags(name, tally.lines, rewritten.flags)
-    reach.apply(edit above, rewritten.effect, tally.lines)
+    above = reach.after_line(above, rewritten.effect, tally.lines)
   })
 
   tally

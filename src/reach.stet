@@ -11,11 +11,18 @@ pub data PlaneAbove { plane: Plane, label: Text, line_number: Int }
 // What a line does to the plane in reach.
 pub type Effect = starts(plane: Plane, label: Text) | keeps | ends
 
-pub fn apply(edit above: PlaneAbove?, take effect: Effect, line_number: Int) {
+// The plane that's in reach after the line with this effect and this number.
+pub fn after_line(take above: PlaneAbove?, take effect: Effect, line_number: Int) -> PlaneAbove? {
+  // A plane is never in reach past a line that didn't keep it, so it can't come back.
+  claim if result is some(stated) and stated.line_number != line_number { effect is :keeps }
+  claim if effect is :keeps { result == above }
+  claim if effect is :ends { result is none }
+  claim if effect is :starts(plane, label) { result == PlaneAbove { plane, label, line_number } }
+
   match take effect {
-    :starts(plane, label) => above = PlaneAbove { plane, label, line_number }
-    :keeps => {}
-    :ends => above = none
+    :starts(plane, label) => PlaneAbove { plane, label, line_number }
+    :keeps => above
+    :ends => none
   }
 }
 

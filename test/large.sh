@@ -33,6 +33,13 @@ grep -q '^in:1:1799997: ' err
 expect_run 1 'outcrop: 1 line flagged'
 grep -q '^in:1:1600001: this looks like a measurement' err
 
+# A plane reaches any distance, and its label mustn't be copied for each line that continues it.
+{ repeat 1000000 'long name '; echo ': 45/120'; repeat 500000 'L 120 45\n# wet\n'; } > reached
+{ cat reached; echo 'L 300 45'; } > in
+{ cat reached; echo '! L 300 45'; } > expected
+expect_run 1 'outcrop: 1 line flagged'
+grep -q '^in:1000002:1: .* by 90°.* (the plane is on line 1)$' err
+
 { printf '45/120.'; repeat 1000000 '0000000000'; echo; } > in
 echo '45/120' > expected
 expect_run 0 ''
