@@ -1,11 +1,41 @@
-// Finds a measurement that was written in a label, where it would go unconverted and unchecked.
+// Finds where a line's label ends, and any measurement that was written in it, where it would go
+// unconverted and unchecked.
 //
-// This goes by the shape of the tokens and not by notation.parse, because a measurement that has a
-// mistake in it is the one that most needs to be found.
+// The search goes by the shape of the tokens and not by notation.parse, because a measurement that
+// has a mistake in it is the one that most needs to be found.
 import ./angles { Degrees }
 import ./flags { Flag }
 import ./notation { compass_point, is_short_number, skip_separator }
 import ./tokens { Token, Tokens, number_chars }
+
+// Whether a line's first # is part of its label, as in "Stop #3:". In "45/120 #2: wet" and
+// "flat #2: wet", it follows a plane, and starts a comment.
+fn numbers_station(before_hash: Str, after_hash: Str) -> Bool {
+  if after_hash.get(0) is not some('0'..='9') or not after_hash.cut('#').0.has(':') { return false }
+  if before_hash.bytes.any(byte => byte.is_digit() or byte == ':') { return false }
+  input = Tokens(before_hash, 1)
+  not (notation.means_flat(input.current) and input.peek().kind is :end)
+}
+
+// Returns a line's label with its colon, or "" if there's none, and then the rest of the line.
+pub fn split(note: Str) -> (Str, Str) {
+  claim result.0.bytes + result.1.bytes == note.bytes
+
+  // A label runs to the first colon, unless that's in the comment.
+  spec has_label = match note.cut('#') {
+    (start, some(rest)) => start.has(':') or numbers_station(start, rest)
+    (_, none) => note.has(':')
+  }
+
+  claim if has_label { note.find(':') == result.0.size - 1 } else { result.0.is_empty() }
+
+  colon = note.find(':') else return ("", note)
+  if note[..colon].find('#') is some(hash) and not numbers_station(note[..hash], note[hash + 1..]) {
+    return ("", note)
+  }
+
+  (note[..colon + 1], note[colon + 1..])
+}
 
 // A number token takes in the points beside it, but in "Loc.030" or "90..." they're punctuation.
 fn numeral(token: Token) -> Str { token.text.trim_chars(".") }

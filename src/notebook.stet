@@ -19,20 +19,15 @@ const mark_chars = ascii_set("! \t")
 // The parts of a line, for the claims below. Its margin is its indentation and any old marks.
 spec fn margin(line: [u8]) -> Int { line.trim_end().skip(0, ascii_set("! \t")) }
 spec fn note_of(line: [u8]) -> [u8] { line.trim_end()[margin(line)..] }
-spec fn body_of(note: [u8]) -> [u8] { note.cut('#').0.trim_end() }
-
-spec fn label_of(note: [u8]) -> [u8] {
-  body = body_of(note)
-  if body.find(':') is some(colon) { body[..colon + 1] } else { [] }
-}
-
-spec fn shorthand_of(note: [u8]) -> [u8] { body_of(note)[label_of(note).size..] }
+spec fn label_of(note: Str) -> Str { labels.split(note).0 }
+spec fn shorthand_of(note: Str) -> Str { labels.split(note).1.cut('#').0 }
+spec fn comment_of(note: Str) -> Str? { labels.split(note).1.cut('#').1 }
 
 // The note with this text in place of its shorthand.
-spec fn with_shorthand(note: [u8], text: [u8]) -> [u8] {
-  label = label_of(note)
+spec fn with_shorthand(note: Str, text: [u8]) -> [u8] {
+  label = label_of(note).bytes
   (if label.is_empty() { text } else { label + " " + text })
-    + if note.cut('#').1 is some(remark) { "  #" + remark } else { [] }
+    + if comment_of(note) is some(remark) { "  #" + remark.bytes } else { [] }
 }
 
 // Control characters are refused so that a file with bare CRs can't pass for a single line.
@@ -56,19 +51,14 @@ fn plain_text(line: [u8], first_column: Size) -> Str {
   line.utf8() else panic("every character was decoded")
 }
 
-// Returns the label with its colon, or "" if there's none, and then the rest.
-fn split_label(text: Str) -> (Str, Str) {
-  colon = text.find(':') else return ("", text)
-  (text[..colon + 1], text[colon + 1..])
-}
-
 fn convert(line: [u8], column: Size, tolerance: Acute, above: PlaneAbove?) -> Rewritten {
   proved require column + line.size <= 1 << 56
 
   spec name = label_of(line)
-  spec written = shorthand_of(line)
-  spec is_blank =
-    plain_text(line, column) returns plain and plain.cut('#').0.chars.all(char => char.is_space())
+  spec written = shorthand_of(line).trim_end()
+  spec is_blank = plain_text(line, column) succeeds
+    and name.is_empty()
+    and shorthand_of(line).chars.all(char => char.is_space())
   spec has_entry = plain_text(line, column) succeeds and not is_blank
   spec is_parsed = has_entry and labels.check(name, column, written) succeeds
 
@@ -97,13 +87,13 @@ fn convert(line: [u8], column: Size, tolerance: Acute, above: PlaneAbove?) -> Re
   claim if succeeds { not result.text.has('\n') }
   claim if succeeds and result.text.starts_with("!") { line.starts_with("!") }
 
-  (body, comment) = plain_text(line, column).cut('#')
-  if body.chars.all(char => char.is_space()) {
+  (label, rest) = labels.split(plain_text(line, column))
+  (body, comment) = rest.cut('#')
+  if label.is_empty() and body.chars.all(char => char.is_space()) {
     return Rewritten { text: line, effect: if comment is none { :ends } else { :keeps } }
   }
 
-  (label, shorthand) = split_label(body.trim_end())
-  prove label.bytes == label_of(line) and shorthand.bytes == shorthand_of(line)
+  shorthand = body.trim_end()
   labels.check(label, column, shorthand)
   entry = notation.parse(shorthand, column + label.char_count())
   var text = if label.is_empty() { "{entry}" } else { "{label} {entry}" }

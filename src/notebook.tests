@@ -39,6 +39,36 @@ test "labels and comments are kept" {
   expect outcome("Grès 1: 030 45SE L 120 60 # faint") == "! Grès 1: 45/120 L 120 60  # faint @18"
 }
 
+test "a # can number a station" {
+  expect outcome("#12: N30E 45NE") == "! #12: N30E 45NE @13"
+  expect outcome(each("! #12: N30E 45SE", " #12:030 45SE")) == "#12: 45/120"
+  expect outcome("Stop #3: N30E 45SE # wet") == "Stop #3: 45/120  # wet"
+  expect outcome("Grès #3b, top: 030 45SE#4: wet") == "Grès #3b, top: 45/120  #4: wet"
+  label = each("Flat Rock #2:", "Mud flat #2:", "flats #2:", "Loc. #0:")
+  expect outcome("{label} 030 45SE") == "{label} 45/120"
+}
+
+test "a station's label is searched, and needs a measurement, like any other" {
+  expect outcome("#1 job: resample") == "! #1 job: resample @9"
+  expect outcome("#12:") == "! #12: @5"
+  expect outcome("#12/3: 45/120") == "! #12/3: 45/120 @2"
+}
+
+test "any other # starts a comment" {
+  comment =
+    each("# 12: N30E 45NE", "#12 was flooded", "#a1: flat", "#1 #2: flat", "##1: flat", "#:")
+  expect outcome(comment) == comment
+  expect outcome("Stop #3 # top: 45/120") == "! Stop #3 # top: 45/120 @1"
+}
+
+test "a comment after a plane or a label can start with a number" {
+  expect outcome("45/120 #2: wet") == "45/120  #2: wet"
+  expect outcome("A: flat #2: wet") == "A: 00/000  #2: wet"
+  expect outcome("A: #2: flat") == "! A: #2: flat @3"
+  expect outcome("{each("flat ", "FLAT", "! Horizontal\t", "\u{a0}flat\u{2003}")}#2: wet")
+    == "00/000  #2: wet"
+}
+
 test "a label can't hide a measurement or stand in for one" {
   expect outcome("N30E 45NE, cleavage: 45/120") == "! N30E 45NE, cleavage: 45/120 @1"
   expect outcome("N30E 45SE slicks: L 300 45") == "! N30E 45SE slicks: L 300 45 @1"
@@ -102,6 +132,8 @@ table Piece    | text: Str {
   out_of_plane | ", L N60W 10°"
   label        | "é1:"
   comment      | "# x"
+  station      | "#2:"
+  flat         | "flat"
   mark         | "!"
   space        | " "
   wide_space   | "\u{a0}"
