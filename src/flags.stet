@@ -43,7 +43,8 @@ pub fn Problem.message(self) -> Text {
     :not_utf8 => "this isn't UTF-8 text"
     :control_character => "there's a control character here"
     :measurement_in_label => "this looks like a measurement, but the colon after it makes it "
-      + "part of a label. Give each plane its own line, with any label first"
+      + "part of a label. Give each plane its own line, with any label first. "
+      + `If it's a name, put the label in quotes, as in "Sample 12/3":`
     :unexpected(wanted, some(found)) => "expected {wanted.phrase}, but found \"{found}\""
     :unexpected(wanted, none) => "expected {wanted.phrase}, but the entry ends here"
     :too_precise => "an angle can have at most two decimal places"

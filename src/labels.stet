@@ -8,6 +8,17 @@ import ./flags { Flag }
 import ./notation { compass_point, is_short_number, skip_separator }
 import ./tokens { Token, Tokens, number_chars }
 
+// Whether a line starts with a quote, and the next one has a colon directly after it.
+spec fn is_quoted(note: [u8]) -> Bool {
+  note.get(0) == '"' and note[1..].find('"') is some(inside) and note.get(inside + 2) == ':'
+}
+
+// The size of the quoted label that a line starts with, if any, counting its quotes and its colon.
+fn quoted_size(note: Str) -> Size? {
+  (name, rest) = (try note.strip_prefix(`"`)).cut('"')
+  if (try rest).starts_with(":") { name.size + `"":`.size } else { none }
+}
+
 // Whether a line's first # is part of its label, as in "Stop #3:". In "45/120 #2: wet" and
 // "flat #2: wet", it follows a plane, and starts a comment.
 fn numbers_station(before_hash: Str, after_hash: Str) -> Bool {
@@ -21,14 +32,20 @@ fn numbers_station(before_hash: Str, after_hash: Str) -> Bool {
 pub fn split(note: Str) -> (Str, Str) {
   claim result.0.bytes + result.1.bytes == note.bytes
 
-  // A label runs to the first colon, unless that's in the comment.
+  // A quoted label runs to the colon after its second quote, whatever is between the two.
+  claim if is_quoted(note) { note.bytes[1..].find('"') == result.0.size - 3 }
+
+  // Any other runs to the first colon, unless that's in the comment.
   spec has_label = match note.cut('#') {
     (start, some(rest)) => start.has(':') or numbers_station(start, rest)
     (_, none) => note.has(':')
   }
 
-  claim if has_label { note.find(':') == result.0.size - 1 } else { result.0.is_empty() }
+  claim if not is_quoted(note) {
+    if has_label { note.find(':') == result.0.size - 1 } else { result.0.is_empty() }
+  }
 
+  if quoted_size(note) is some(size) { return (note[..size], note[size..]) }
   colon = note.find(':') else return ("", note)
   if note[..colon].find('#') is some(hash) and not numbers_station(note[..hash], note[hash + 1..]) {
     return ("", note)
@@ -125,19 +142,20 @@ fn has_two_numbers(label: [u8]) -> Bool {
   label[label.skip(first, number_chars)..].find_in(number_chars) is not none
 }
 
-// Fails at the first measurement in a label. `column` is where the label starts in its line, and
-// `shorthand` is what follows it.
+// Fails at the first measurement in an unquoted label. `column` is where the label starts in its
+// line, and `shorthand` is what follows it.
 pub fn check(label: Str, column: Size, shorthand: Str) {
   claim never panics
   claim terminates
 
   // The parser's claims are only about lines that get past this.
-  claim if label.is_empty() { succeeds }
+  claim if label.is_empty() or is_quoted(label) { succeeds }
   claim succeeds or fails Flag { problem: :measurement_in_label, .. }
 
-  // "Flat Rock" is a place, so the word only counts if it's listed, or if the lineations have no
+  if label.is_empty() or quoted_size(label) is not none { return }
+
+  // "Flat Rock" is a place, so the word only counts if it's listed, or if the line has no
   // other plane. Any other measurement has two numbers, which spares most labels the search.
-  if label.is_empty() { return }
   lacks_plane = Tokens(shorthand, 1).current.spells("L")
   if not (lacks_plane or label.has(',') or label.has(';') or has_two_numbers(label)) { return }
 

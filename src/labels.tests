@@ -55,7 +55,7 @@ fn joints() -> List<Text> {
 }
 
 // The flag may be a little off, if a neighbor and part of the measurement could be one as well.
-test "nothing beside a measurement hides it" {
+test "nothing beside a measurement hides it, but quotes around the whole label" {
   measurement = each(measurements)
   for joint in joints() {
     for neighbor in ["", "bed", "S1", "3", "101", "3/4", "6/1/2027", "N", "L"] {
@@ -63,8 +63,12 @@ test "nothing beside a measurement hides it" {
       gap = if joint.ends_with(".") and neighbor.get(0) is some('0'..='9') { " " } else { "" }
       for before in ["", "{neighbor}{joint}"] {
         for after in ["", "{joint}{gap}{neighbor}"] {
-          expect flagged_at("{before}{measurement}{after}:") is some(column)
-            and column <= before.size + measurement.size
+          found = flagged_at("{before}{measurement}{after}:")
+          if before == `"` and after == `"` {
+            expect found is none
+          } else {
+            expect found is some(column) and column <= before.size + measurement.size
+          }
         }
       }
     }

@@ -33,7 +33,8 @@ test "a flag gives its line and column, and the other lines are still converted"
 test "a measurement in a label is flagged, and the run fails" with scenarios {
   with_notes("N30E 45NE, cleavage: 45/120\nN30E 45SE slicks: L 300 45\n", () => {
     reason = "this looks like a measurement, but the colon after it makes it part of a label. "
-      + "Give each plane its own line, with any label first"
+      + "Give each plane its own line, with any label first. "
+      + `If it's a name, put the label in quotes, as in "Sample 12/3":`
     expect run_command("notes") == CommandResult {
       exit_code: 1,
       stdout: "! N30E 45NE, cleavage: 45/120\n! N30E 45SE slicks: L 300 45\n",
@@ -119,6 +120,13 @@ test "a miss doesn't end a plane's reach, but any other flag does" with scenario
       expect result.stderr.contains("outcrop: 1 lineation not checked")
     },
   )
+}
+
+test "a quoted label can be continued" with scenarios {
+  with_notes("\"Sample 12/3\": N30E 45SE\n\"Sample 12/3\": L S60E 45\n", () => {
+    expect run_command("notes")
+      == CommandResult { stdout: "\"Sample 12/3\": 45/120\n\"Sample 12/3\": L 120 45\n" }
+  })
 }
 
 test "a file's name can't break a flag across two lines" with scenarios {

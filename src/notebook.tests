@@ -69,6 +69,49 @@ test "a comment after a plane or a label can start with a number" {
     == "00/000  #2: wet"
 }
 
+test "a quoted label is copied, and never searched" {
+  label = each(`"Sample 12/3":`, `"flat":`, `"":`, `"# x":`, `"a: N30E 45NE":`)
+  expect outcome("{each("", " \t", "! ")}{label}L S60E 45") == "{label} L 120 45"
+  expect outcome(`! "Day 2, 10:30, bag #4": 210 45NW # loose?`)
+    == `"Day 2, 10:30, bag #4": 45/300  # loose?`
+  expect outcome(`"a": flat #2: 6": wet`) == `"a": 00/000  #2: 6": wet`
+}
+
+test "a quoted label must be plain text, and have a good measurement after it" {
+  (line, column) = each(
+    (`"Sample 12/3": N30E 45NE`, 23),
+    (`"Grès #1": N30E 45NE`, 19),
+    (`"Sample 12/3":`, 15),
+    (`"a": #2: flat`, 5),
+    ("\"a\u{1b}\": flat", 3),
+  )
+  expect outcome(line) == "! {line} @{column}"
+
+  not_utf8: List<u8> = [0xb0]
+  expect rewrite(concat([`"a`, not_utf8, `": flat`]), 5).flags
+    == [Flag { column: 3, problem: :not_utf8 }]
+}
+
+test "any other quotes are ordinary characters" {
+  expect outcome(`6" bed: N30E 45SE`) == `6" bed: 45/120`
+  expect outcome(`"a: flat # "b":`) == `"a: 00/000  # "b":`
+  (line, column) = each(
+    (`Sample 12/3: N30E 45SE`, 8),
+    (`"Sample 12/3: N30E 45SE`, 9),
+    (`"Sample 12/3" : N30E 45SE`, 9),
+    (`Sample "12/3": N30E 45SE`, 9),
+    (`"a" "12/3": N30E 45SE`, 6),
+  )
+  expect outcome(line) == "! {line} @{column}"
+}
+
+test "any name can be quoted, even a whole line of notes" (name: Sample, drawn: Sample) {
+  sample = Sample { ..drawn, label: none }
+  label = "\"{name.line()}\":"
+  expect outcome("{sample.start.text}{label}{sample.after(0)}", tolerance: 90)
+    == "{label} {sample.converted()}"
+}
+
 test "a label can't hide a measurement or stand in for one" {
   expect outcome("N30E 45NE, cleavage: 45/120") == "! N30E 45NE, cleavage: 45/120 @1"
   expect outcome("N30E 45SE slicks: L 300 45") == "! N30E 45SE slicks: L 300 45 @1"
@@ -134,6 +177,8 @@ table Piece    | text: Str {
   comment      | "# x"
   station      | "#2:"
   flat         | "flat"
+  quote        | `"`
+  end_quote    | `":`
   mark         | "!"
   space        | " "
   wide_space   | "\u{a0}"
