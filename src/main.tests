@@ -1,5 +1,6 @@
 // These tests run the real main on a simulated machine.
 import server/scenarios { CommandResult, run_command, start_command }
+import ./angles { Bearing }
 import ./samples { Sample, shortest }
 
 // Runs a test's commands on a machine whose file "notes" holds this text.
@@ -207,6 +208,101 @@ test "a drawn notebook gives just the lines, flags and exit code that it should"
   with_notes(notes, () => {
     expect run_command("-t {allowed} notes")
       == CommandResult { exit_code: if flagged > 0 { 1 } else { 0 }, stdout, stderr }
+  })
+}
+
+table Station | label: Str {
+  unlabeled   | ""
+  numbered    | "#3: "
+  quoted      | `"#3": `
+}
+
+// Every plane and lineation here goes down toward 120, so a miss is the plunge less the dip.
+type Slope = Int where 40 <= it <= 55
+type Row = plane(Station, Slope) | lineation(Station, Slope) | comment | blank | along_strike
+type Rows = List<Row> where it.size <= 12
+
+// Looks up the page from a lineation for its plane, and returns that line's number and its dip.
+fn plane_for(station: Station, above: [Row]) -> (Int, Slope)? {
+  var stations: List<Station> = [station]
+  for index, row in reverse above {
+    match row {
+      :plane(own, dip) => {
+        is_continued = stations.all(below => below is :unlabeled or below == own)
+        return if is_continued { (index + 1, dip) } else { none }
+      }
+      :lineation(between, _) => stations.push(between)
+      :comment => {}
+      :blank | :along_strike => return none
+    }
+  }
+
+  none
+}
+
+test "each drawn lineation is checked against just the plane that reaches it" (rows: Rows)
+    with scenarios {
+  var notes = "", stdout = "", misses = List<Text>(), unchecked = 0
+  for index, row in rows {
+    (note, converted) = match row {
+      :plane(station, dip) => ("{station.label}N30E {dip}S", "{station.label}{dip}/120")
+      :lineation(station, plunge) => {
+        if plane_for(station, rows[..index]) is some((line_number, dip)) {
+          miss = (plunge - dip).abs()
+          if miss > 5 {
+            stdout.add("! ")
+            misses.push(
+              "notes:{index + 1}:{station.label.size + 1}: this lineation leaves its plane by "
+                + "{miss}°, and the tolerance is 5° (the plane is on line {line_number})"
+            )
+          }
+        } else {
+          unchecked += 1
+        }
+
+        ("{station.label}L S60E {plunge}", "{station.label}L 120 {plunge}")
+      }
+      :comment => (" # 3: flat", "# 3: flat")
+      :blank => (" ", "")
+      :along_strike => ("N30E 45NE", "! N30E 45NE")
+    }
+
+    notes.add("{note}\n")
+    stdout.add("{converted}\n")
+  }
+
+  with_notes(notes, () => {
+    result = run_command("notes")
+    expect result.stdout == stdout
+    expect result.exit_code == if stdout.has('!') { 1 } else { 0 }
+    reported = result.stderr.lines().filter(line => line.contains("leaves its plane"))
+    expect reported.map(line => copy line) == misses
+    expect result.stderr.contains("not checked") == (unchecked > 0)
+    expect result.stderr.contains("outcrop: {unchecked} lineation") == (unchecked > 0)
+    expect run_command("", input: stdout).stdout == stdout
+  })
+}
+
+// The messages about misses, without their lines and columns.
+fn miss_messages(result: CommandResult) -> List<Text> {
+  result.stderr.lines().filter_map(line => copy try line.cut_text(": this lineation").1)
+}
+
+test "lineations get the same misses on their plane's line as below it" (
+  drawn: Sample,
+  trend: Bearing,
+  tolerance: Acute,
+) with scenarios {
+  plane = Sample { ..drawn, plunges: [], has_comment: false }.line()
+  lineations = drawn.plunges.map(plunge => " L {trend} {plunge}")
+  with_notes("", () => {
+    beside = run_command("-t {tolerance}", input: plane + lineations.join(""))
+    for gap in ["", "\n", "\n# wet\n{drawn.label?.text else ""}"] {
+      below = run_command("-t {tolerance}", input: "{plane}\n{lineations.join(gap)}")
+      expect below.exit_code == beside.exit_code and not below.stderr.contains("not checked")
+      expect miss_messages(below)
+        == miss_messages(beside).map(message => "{message} (the plane is on line 1)")
+    }
   })
 }
 

@@ -188,7 +188,7 @@ test "a second run changes nothing, and flags the same problems" (pieces: List<P
   for size in 0..=min(pieces.size, 6) {
     first = rewrite(pieces[..size].map(piece => piece.text).join(""), 5)
     second = rewrite(first.text, 5)
-    expect second.text == first.text
+    expect second.text == first.text and second.effect == first.effect
     expect second.flags.map(flag => flag.problem) == first.flags.map(flag => flag.problem)
   }
 }
