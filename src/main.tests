@@ -144,6 +144,13 @@ test "an empty file, a byte-order mark, CR LF and a missing last newline" with s
   })
 }
 
+test "a second byte-order mark survives a second run" with scenarios {
+  with_notes("\u{feff}\u{feff}A1: 45/120\nA1: L 300 45\n", () => {
+    first = run_command("notes")
+    expect run_command("", input: first.stdout) == first
+  })
+}
+
 test "a file that can't be read, or a wrong option, exits with 2" with scenarios {
   with_notes("", () => {
     expect run_command("x")
