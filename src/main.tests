@@ -151,6 +151,22 @@ test "a second byte-order mark survives a second run" with scenarios {
   })
 }
 
+test "nothing that's dropped from the edges of a line makes a second run differ" with scenarios {
+  edges = ["", "\u{feff}", " ", "!", "\r", "\n", "\u{c}", "\u{a0}"]
+  is_before = each(true, false)
+  note = each("", "A1: N30E 45SE", "N30E 45NE", "# wet")
+  with_notes("", () => {
+    for outer in edges {
+      for inner in edges {
+        line = if is_before { "{outer}{inner}{note}" } else { "{note}{inner}{outer}" }
+        first = run_command("", input: "{line}\nA1: L 300 45")
+        second = run_command("", input: first.stdout)
+        expect second.stdout == first.stdout and second.exit_code == first.exit_code
+      }
+    }
+  })
+}
+
 test "a file that can't be read, or a wrong option, exits with 2" with scenarios {
   with_notes("", () => {
     expect run_command("x")
