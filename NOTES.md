@@ -49,4 +49,6 @@
 - A line that isn't UTF-8, or has an ASCII control code below 32 other than a tab, is flagged there,
   even if it has an earlier mistake.
 - Lines lose their indentation and any spaces, tabs, form feeds and CRs at their end, and end in LF.
+- A byte-order mark at the start of the notes is dropped, and any other is kept. If one would start
+  the output, another is put before it, for the next run to drop.
 - Unchecked lineations don't change the exit code.

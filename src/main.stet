@@ -19,6 +19,8 @@ Options is cli.Cli { file as "FILE", tolerance as "-t --tolerance DEGREES" }
 
 data Tally { lines: Int = 0, flagged: Int = 0, unchecked: Int = 0 }
 
+const byte_order_mark = "\u{feff}"
+
 fn source_name(file: cli.FileOrDash?) -> Text {
   if file is some(named) and named.path() is not none {
     printf.replace_control_chars(named.text())
@@ -93,6 +95,9 @@ fn convert_lines(options: Options, add: fn([u8]) fails io.Error) -> Tally {
 
     tally.lines += 1
     rewritten = notebook.rewrite(line, options.tolerance, above)
+
+    // A second run drops a byte-order mark from the start, and that mustn't be part of a label.
+    if tally.lines == 1 and rewritten.text.starts_with(byte_order_mark) { add(byte_order_mark) }
     write_line(rewritten.text, add)
     tally.unchecked += rewritten.unchecked
     if not rewritten.flags.is_empty() { tally.flagged += 1 }
