@@ -15,7 +15,7 @@ pub type Problem =
   | no_side
   | letters_after_bearing
   | along_strike(strike: Bearing, toward: CompassPoint)
-  | leaves_plane(miss: Acute, tolerance: Acute, plane_line: Int?)  // It's none on the same line.
+  | leaves_plane(miss: Acute, tolerance: Acute, plane_line: Int?)  // none if it's the same line
 
 pub table Wanted | phrase: Str {
   bearing        | "a bearing such as 030 or N30E"

@@ -36,15 +36,14 @@ pub fn check(entry: Entry, label: Str, above: PlaneAbove?, tolerance: Acute) -> 
       and result.effect == :starts(own, label)
   }
 
+  // Lineations that continue a plane get the same check as on its line. Any others get none.
   claim if entry.plane is none {
-    match above {
-      some(stated) if label == "" or label == stated.label => result.flags
-          == misses(entry.lineations, stated.plane, tolerance, stated.line_number)
+    if above is some(stated) and (label == "" or label == stated.label) {
+      result.flags == misses(entry.lineations, stated.plane, tolerance, stated.line_number)
         and result.unchecked == 0
         and result.effect is :keeps
-      else => result.flags.is_empty()
-        and result.unchecked == entry.lineations.size
-        and result.effect is :ends
+    } else {
+      result.flags == [] and result.unchecked == entry.lineations.size and result.effect is :ends
     }
   }
 
