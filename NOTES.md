@@ -1,16 +1,15 @@
 # Notes
 
 ## Open questions about the spec
-- **Should a repeated label such as `Flat Rock:` continue its plane?** The search in unquoted labels
-  flags `flat` or `horizontal` on any line that has only lineations, and it was to stay as it is. So
-  `Flat Rock: L 120 45` is flagged for its label and isn't read, even below `Flat Rock: 45/120`,
-  though that lineation would pass on the plane's line. Quoting both labels avoids it, and so does
-  leaving the second one off. The alternative is not to search a label that repeats the plane's.
+- **Should `--right-hand` widen the search in labels?** With it, `30 45` is a whole plane, but a
+  label is searched just as without it, so `30 45 slicks: L 300 45` passes with its lineation
+  unchecked. `030 45` and `30/45` are found. The alternative would also flag `Stop 3, 15 m:`.
 
 ## Rules that must always hold
 1. However I write a plane or a line, I get the same output, even around north, and even if it's
    flat or vertical.
 2. What comes out is the plane or the line that I measured: nothing is rounded, flipped or guessed.
+   The only exception is that a rake's bearing and plunge are each rounded to the nearest 0.01°.
 3. A plane that dips along its own strike is always flagged, and never repaired. That includes any
    letters within 22.5° of the strike. A plane whose letters do point downhill is never flagged for
    that, and an accepted plane always dips to the side that my letters name.
@@ -21,18 +20,33 @@
 6. None of my notes is lost: each line in gives one line out, and a bad line doesn't stop the rest.
 7. A lineation gets the same verdict and the same miss whether it's on its plane's line or continues
    it below, and it's never checked against any other plane.
-8. Running the output through again with the same tolerance changes no line.
+8. Running the output through again with the same options changes no line.
+9. A rake comes out within 0.01° of the line that I measured, on the end that I named. It's the same
+   however I wrote its plane, whichever end I measured from, and whether it's beside its plane or
+   below it.
+10. The right-hand rule is never assumed unless I declare it, and never overrules my letters. A
+    measurement that's read both with and without the option means the same in both.
 
 ## Other rules that a user would notice
 - Columns start at 1 and count characters, so a tab or a `°` is one column.
-- A dip along the strike is flagged at its letters, and a miss at the lineation's `L`.
+- A dip along the strike or against the right-hand rule is flagged at its letters, and a miss at the
+  lineation's `L` or the rake's word.
+- With `--right-hand`, one or two digits on each side of a plane's slash are flagged at the first
+  number whatever their values and whatever follows, so `45/95`, `0/0` and `30/45SE` are too.
+- The flag for a plane with no letters mentions `--right-hand` only if its strike is a number.
+- A rake is flagged at its word if it has no plane or a flat one, whatever follows. Otherwise a bad
+  angle is flagged before letters that are wrong or missing. A negative one is flagged at its `-`.
+- A rake can have three digits, as in `R 030NE`. `R 180` needs `--right-hand` and a plane that isn't
+  vertical, though it's the same line as `R 0`.
+- A rake whose plunge rounds to 0 is level, so it gets the bearing below 180, whichever end was named.
+- A label isn't searched if it exactly repeats that of the plane in reach, and never for a rake.
 - A measurement in a label is flagged where it starts, and isn't checked until it's moved out.
 - An unquoted label is searched for the shape of a plane or a lineation, even with angles that are
   out of range. Two bare numbers pass, as in `Stop 3, 15 m:`, unless the second is 0 or 90, or they
   look like a strike and a dip, as in `Stop 101 2:`.
-- In an unquoted label, `flat` and `horizontal` count when the line has only lineations, or when a
-  comma or a semicolon follows and no word or hyphen comes before. So `Mud flat, bed 2:` passes, and
-  `Flat, north end:` is flagged.
+- In an unquoted label, `flat` and `horizontal` count when the line has only lineations or rakes, or
+  when a comma or a semicolon follows and no word or hyphen comes before. So `Mud flat, bed 2:`
+  passes, and `Flat, north end:` is flagged.
 - A date in a label is a month up to 12 and a day up to 31, in either order, and then a year of two
   or four digits, or else it's written as `2027/01/06`. So `Stop 3/45/120:` is flagged.
 - A line that can't be read gets one flag, for its first mistake, and is copied unconverted. A line
