@@ -60,11 +60,15 @@ fn convert(line: [u8], column: Size, tolerance: Acute, above: PlaneAbove?) -> Re
     and name.is_empty()
     and shorthand_of(line).chars.all(char => char.is_space())
   spec has_entry = plain_text(line, column) succeeds and not is_blank
-  spec is_parsed = has_entry and labels.check(name, column, written) succeeds
+  spec is_repeated = above is some(stated) and name == stated.label
+  spec is_parsed = has_entry and (is_repeated or labels.check(name, column, written) succeeds)
 
   // No flag is swallowed or changed on its way up.
   claim if plain_text(line, column) fails flag { fails flag }
-  claim if has_entry and labels.check(name, column, written) fails flag { fails flag }
+  claim if has_entry and not is_repeated and labels.check(name, column, written) fails flag {
+    fails flag
+  }
+
   claim if is_parsed and notation.parse(written, column + name.char_count()) fails flag {
     fails flag
   }
@@ -94,7 +98,12 @@ fn convert(line: [u8], column: Size, tolerance: Acute, above: PlaneAbove?) -> Re
   }
 
   shorthand = body.trim_end()
-  labels.check(label, column, shorthand)
+
+  // A label that passed as a name on its plane's line is still one below it.
+  if not (above is some(stated) and label == stated.label) {
+    labels.check(label, column, shorthand)
+  }
+
   entry = notation.parse(shorthand, column + label.char_count())
   var text = if label.is_empty() { "{entry}" } else { "{label} {entry}" }
   if comment is some(remark) { text.add("  #{remark}") }

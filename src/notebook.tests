@@ -155,10 +155,17 @@ test "only the very label of the plane's line continues it, or none" {
   expect rewrite(other, 5, above) == Rewritten { text: other.bytes, unchecked: 1, effect: :ends }
 }
 
-test "a label is searched even if it repeats that of the plane above" {
+test "a label is searched unless it exactly repeats that of the plane in reach" {
   above = PlaneAbove { plane: Plane(45, 120), label: "Flat Rock:", line_number: 1 }
-  expect rewrite("Flat Rock: L 120 45", 5, above).flags
-    == [Flag { column: 1, problem: :measurement_in_label }]
+  expect rewrite("Flat Rock: L S60E 45", 5, above)
+    == Rewritten { text: "Flat Rock: L 120 45".bytes, effect: :keeps }
+  expect rewrite("Flat Rock: L 300 45", 5, above).flags
+    == [Flag { column: 12, problem: :leaves_plane(90, 5, 1) }]
+
+  in_label = Flag { column: 1, problem: :measurement_in_label }
+  expect rewrite("Flat Rock: L 120 45", 5).flags == [in_label]
+  expect rewrite("{each("flat Rock:", "Flat Rock :", "Flat:")} L 120 45", 5, above).flags
+    == [in_label]
 }
 
 test "a comment keeps a plane in reach, unless it's flagged, and a blank line doesn't" {
