@@ -12,7 +12,9 @@ pub type Problem =
   | bearing_too_large
   | above_right_angle(Quantity)
   | three_digits(Quantity)
-  | no_side
+  | no_side(is_azimuth: Bool)  // The right-hand rule is only for a strike that's a number.
+  | dip_or_strike
+  | against_right_hand(strike: Bearing, toward: CompassPoint)
   | letters_after_bearing
   | along_strike(strike: Bearing, toward: CompassPoint)
   | leaves_plane(miss: Acute, tolerance: Acute, plane_line: Int?)  // none if it's the same line
@@ -51,8 +53,18 @@ pub fn Problem.message(self) -> Text {
     :bearing_too_large => "a bearing can't be more than 360°"
     :above_right_angle(quantity) => "{quantity.phrase} can't be more than 90°"
     :three_digits(quantity) => "expected {quantity.phrase}, but three digits make this a bearing"
-    :no_side => "which way does it dip? Add compass letters, as in 030 45SE, "
+    :no_side(is_azimuth) => "which way does it dip? Add compass letters, as in 030 45SE, "
       + "or write dip/bearing, as in 45/120"
+      + if is_azimuth {
+        ". If your notes follow the right-hand rule, use --right-hand"
+      } else {
+        ""
+      }
+    :dip_or_strike => "this could be strike/dip or dip/bearing. "
+      + "Give the strike or the bearing three digits, as in 030/45 or 30/045"
+    :against_right_hand(strike, toward) => "these letters contradict the right-hand rule, by which "
+      + "this plane dips toward {written(angles.turn(strike, 90), 3)}, "
+      + "not {toward.name.upper_ascii()}"
     :letters_after_bearing => "dip/bearing takes no compass letters. "
       + "If the first number is a strike, give it three digits, as in 030/45SE"
     :along_strike(strike, toward) => {

@@ -75,6 +75,11 @@ pub spec fn is_dip_first(input: Tokens) -> Bool {
   is_short(input.current) and input.rest().current.spells("/")
 }
 
+// As in 30/45, which the right-hand rule would read as a strike and a dip.
+pub spec fn is_either_way(input: Tokens) -> Bool {
+  is_dip_first(input) and is_short(input.rest().rest().current)
+}
+
 // As in 45/120.
 pub spec fn dip_first_at(input: Tokens) -> (Plane, Tokens)? {
   dip = try slope_of(input.current)
@@ -83,24 +88,28 @@ pub spec fn dip_first_at(input: Tokens) -> (Plane, Tokens)? {
   (Plane(dip, direction), rest)
 }
 
-// As in 030 45SE. This picks the side by which is nearer, and doesn't call Plane.from_strike.
-pub spec fn strike_first_at(input: Tokens) -> (Plane, Tokens)? {
+// As in 030 45SE. This picks the side by which is nearer, and doesn't call Plane.from_strike
+// or Plane.by_right_hand.
+pub spec fn strike_first_at(input: Tokens, right_hand: Bool) -> (Plane, Tokens)? {
+  follows_rule = right_hand and input.current.kind is :number
   (strike, dip, rest) = try pair_at(input)
   right = angles.turn(strike, 90)
   left = angles.turn(strike, -90)
   point = point_of(rest.current) else {
     if rest.current.kind is :word and not rest.current.spells("L") { return none }
-    return if dip == 0 or dip == 90 { (Plane(dip, right), rest) } else { none }
+    return if dip == 0 or dip == 90 or follows_rule { (Plane(dip, right), rest) } else { none }
   }
 
   if runs_along(strike, point) { return none }
   nearer = if apart(right, point.bearing) < apart(left, point.bearing) { right } else { left }
+  if follows_rule and 0 < dip < 90 and nearer == left { return none }
   (Plane(dip, nearer), rest.rest())
 }
 
-pub spec fn plane_at(input: Tokens) -> (Plane, Tokens)? {
+pub spec fn plane_at(input: Tokens, right_hand: Bool) -> (Plane, Tokens)? {
   if is_flat(input.current) { return (Plane(0, 0), input.rest()) }
-  if is_dip_first(input) { dip_first_at(input) } else { strike_first_at(input) }
+  if right_hand and is_either_way(input) { return none }
+  if is_dip_first(input) { dip_first_at(input) } else { strike_first_at(input, right_hand) }
 }
 
 // The flag that's owed if a strike is written here with letters that run along it.
@@ -129,8 +138,8 @@ pub spec fn lineations_from(input: Tokens) -> [Noted]? {
   [noted] + try lineations_from(rest)
 }
 
-pub spec fn entry_of(input: Tokens) -> (Plane?, [Noted])? {
+pub spec fn entry_of(input: Tokens, right_hand: Bool) -> (Plane?, [Noted])? {
   if input.current.spells("L") { return (none, try lineations_from(input)) }
-  (plane, rest) = try plane_at(input)
+  (plane, rest) = try plane_at(input, right_hand)
   (some(plane), try lineations_from(rest))
 }

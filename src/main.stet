@@ -1,4 +1,4 @@
-// outcrop [--tolerance DEGREES] [FILE]
+// outcrop [--tolerance DEGREES] [--right-hand] [FILE]
 //
 // Writes the converted notes to standard output, a line at a time, and the flags to standard error.
 import cli
@@ -13,6 +13,7 @@ import ./reach { PlaneAbove }
 data Options {
   file: cli.FileOrDash?,  // the notes, or else standard input
   tolerance: Acute = 5,   // how far a lineation may leave its plane
+  right_hand: Bool,       // a plane dips toward its strike plus 90°, as 030/45 does toward 120
 }
 
 Options is cli.Cli { file as "FILE", tolerance as "-t --tolerance DEGREES" }
@@ -77,11 +78,11 @@ fn convert_lines(options: Options, add: fn([u8]) fails io.Error) -> Tally {
   claim if succeeds { (result.flagged == 0) == is_clean() }
 
   // The first line has no plane in reach, and each other has just what the line before it left.
-  claim before notebook.rewrite(_, _, given) {
+  claim before notebook.rewrite(_, _, given, _) {
     if notebook.rewrite.calls.size == 0 {
       given is none
     } else {
-      last notebook.rewrite(_, _, earlier) returned latest
+      last notebook.rewrite(_, _, earlier, _) returned latest
         and given == reach.after_line(earlier, latest.effect, notebook.rewrite.calls.size)
     }
   }
@@ -90,11 +91,11 @@ fn convert_lines(options: Options, add: fn([u8]) fails io.Error) -> Tally {
   var tally = Tally {}, above: PlaneAbove? = none
   io.reader_or_stdin(options.file?.path()).each_line(line => {
     claim if succeeds {
-      any notebook.rewrite(given, _, _) returned _ { given == line }
+      any notebook.rewrite(given, _, _, _) returned _ { given == line }
     }
 
     tally.lines += 1
-    rewritten = notebook.rewrite(line, options.tolerance, above)
+    rewritten = notebook.rewrite(line, options.tolerance, above, options.right_hand)
 
     // A second run drops a byte-order mark from the start, and that mustn't be part of a label.
     if tally.lines == 1 and rewritten.text.starts_with(byte_order_mark) { add(byte_order_mark) }
@@ -126,9 +127,12 @@ fn main() -> u8 {
     or cli.read<Options> failed
     or (io.Reader.each_line returned _ and io.with_stdout returned _)
 
-  // Every line is held to the tolerance that the user gave.
-  claim before notebook.rewrite(_, tolerance, _) {
-    any cli.read<Options>(_, _, _, _, _) returned given { tolerance == given.tolerance }
+  // Every line is held to the tolerance that the user gave, and to the right-hand rule just if
+  // they declared it.
+  claim before notebook.rewrite(_, tolerance, _, right_hand) {
+    any cli.read<Options>(_, _, _, _, _) returned given {
+      tolerance == given.tolerance and right_hand == given.right_hand
+    }
   }
 
   options = cli.read<Options>("outcrop") catch e { return cli.report(e) }

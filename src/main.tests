@@ -123,6 +123,35 @@ test "a miss doesn't end a plane's reach, but any other flag does" with scenario
   )
 }
 
+test "with the right-hand rule, a strike that's a number needs no letters" with scenarios {
+  notes = "030/45\n210 45\n270, 30\n360/10.5\n030 45SE\nN30E 45NW\n45/120\n30/045\n30 45\n"
+    + "210/90\n030 90NW\n123/0\n"
+  with_notes(notes, () => {
+    expect run_command("--right-hand notes") == CommandResult {
+      stdout: "45/120\n45/300\n30/000\n10.5/090\n45/120\n45/300\n45/120\n30/045\n45/120\n"
+        + "90/120\n90/120\n00/000\n",
+    }
+
+    expect run_command("notes").stdout.starts_with("! 030/45\n! 210 45\n")
+  })
+}
+
+// The line and the column of each flag on the file "notes".
+fn places(result: CommandResult) -> Text {
+  result.stderr.lines()
+    .filter_map(line => (try line.strip_prefix("notes:")).cut_text(": ").0)
+    .join(" ")
+}
+
+test "the right-hand rule doesn't overrule letters, or settle what could go either way"
+    with scenarios {
+  with_notes("030 45NW\nN30E 45\n30/45\n030 45NE\n040 45N\n040 45S\n", () => {
+    result = run_command("--right-hand notes")
+    expect result.stdout == "! 030 45NW\n! N30E 45\n! 30/45\n! 030 45NE\n! 040 45N\n45/130\n"
+    expect result.exit_code == 1 and places(result) == "1:7 2:8 3:1 4:7 5:7"
+  })
+}
+
 test "a quoted label can be continued" with scenarios {
   with_notes("\"Sample 12/3\": N30E 45SE\n\"Sample 12/3\": L S60E 45\n", () => {
     expect run_command("notes")

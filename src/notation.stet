@@ -5,7 +5,8 @@
 //   lineation = "L" bearing ["/" | ","] plunge
 //   bearing   = number | ("N" | "S") number ("E" | "W")
 //
-// Before a slash, one or two digits are a dip, and three are a strike.
+// Before a slash, one or two digits are a dip, and three are a strike. `right_hand` is whether the
+// user declared the right-hand rule. Then it takes three digits on one side to say which is which.
 import ./angles { Acute, Bearing, CompassPoint, Degrees, Pole, Side }
 import ./entries { Entry, Noted }
 import ./flags { Flag, Problem, Quantity, Wanted }
@@ -106,6 +107,21 @@ fn read_bearing(edit input: Tokens) -> Bearing {
 
 pub fn skip_separator(edit input: Tokens) { _ = input.eat("/") or input.eat(",") }
 
+// Reads any compass letters after an angle. Another word there can only start a lineation.
+fn read_letters(edit input: Tokens) -> CompassPoint? {
+  letters = input.current
+  point = compass_point(letters) else {
+    if letters.kind is :word and not letters.spells("L") {
+      fail unexpected(letters, :compass_point)
+    }
+
+    return none
+  }
+
+  input.advance()
+  point
+}
+
 fn read_dip_and_bearing(edit input: Tokens) -> Plane {
   claim match grammar.dip_first_at(old input) {
     some((plane, rest)) => succeeds and result == plane and identical(input, rest)
@@ -121,9 +137,9 @@ fn read_dip_and_bearing(edit input: Tokens) -> Plane {
   Plane(dip, direction)
 }
 
-fn read_strike_and_dip(edit input: Tokens) -> Plane {
+fn read_strike_and_dip(edit input: Tokens, right_hand: Bool) -> Plane {
   proved require not grammar.is_dip_first(input)
-  claim match grammar.strike_first_at(old input) {
+  claim match grammar.strike_first_at(old input, right_hand) {
     some((plane, rest)) => succeeds and result == plane and identical(input, rest)
     none => fails
   }
@@ -133,27 +149,26 @@ fn read_strike_and_dip(edit input: Tokens) -> Plane {
     none => never fails Flag { problem: :along_strike(_, _), .. }
   }
 
+  is_azimuth = input.current.kind is :number
   strike = read_bearing(edit input)
   skip_separator(edit input)
   dip = read_acute(edit input, :dip)
 
   letters = input.current
-  toward = compass_point(letters) else {
-    if letters.kind is :word and not letters.spells("L") {
-      fail unexpected(letters, :compass_point)
-    }
-
-    return Plane.from_strike(strike, dip, none) catch _ { fail flag(letters, :no_side) }
-  }
-
-  input.advance()
-  Plane.from_strike(strike, dip, toward) catch _ {
-    fail flag(letters, :along_strike(strike, toward))
+  toward = read_letters(edit input)
+  (if right_hand and is_azimuth {
+    Plane.by_right_hand(strike, dip, toward)
+  } else {
+    Plane.from_strike(strike, dip, toward)
+  }) catch error {
+    point = toward else fail flag(letters, :no_side(is_azimuth))
+    if error is :against_right_hand { fail flag(letters, :against_right_hand(strike, point)) }
+    fail flag(letters, :along_strike(strike, point))
   }
 }
 
-fn read_plane(edit input: Tokens) -> Plane {
-  claim match grammar.plane_at(old input) {
+fn read_plane(edit input: Tokens, right_hand: Bool) -> Plane {
+  claim match grammar.plane_at(old input, right_hand) {
     some((plane, rest)) => succeeds and result == plane and identical(input, rest)
     none => fails
   }
@@ -169,10 +184,14 @@ fn read_plane(edit input: Tokens) -> Plane {
   }
 
   if is_short_number(input.current) and input.peek().spells("/") {
+    if right_hand and is_short_number(input.rest().peek()) {
+      fail flag(input.current, :dip_or_strike)
+    }
+
     return read_dip_and_bearing(edit input)
   }
 
-  read_strike_and_dip(edit input)
+  read_strike_and_dip(edit input, right_hand)
 }
 
 fn read_lineation(edit input: Tokens) -> Noted {
@@ -191,9 +210,9 @@ fn read_lineation(edit input: Tokens) -> Noted {
 }
 
 // `column` is where the text starts in its line.
-pub fn parse(text: Str, column: Size = 1) -> Entry {
+pub fn parse(text: Str, column: Size = 1, right_hand: Bool = false) -> Entry {
   // It accepts just what the grammar does, with the very angles that were written.
-  claim match grammar.entry_of(Tokens(text, column)) {
+  claim match grammar.entry_of(Tokens(text, column), right_hand) {
     some((plane, lineations)) =>
       succeeds and result.plane == plane and result.lineations == lineations
     none => fails
@@ -206,7 +225,7 @@ pub fn parse(text: Str, column: Size = 1) -> Entry {
   }
 
   var input = Tokens(text, column)
-  plane: Plane? = if input.current.spells("L") { none } else { read_plane(edit input) }
+  plane: Plane? = if input.current.spells("L") { none } else { read_plane(edit input, right_hand) }
   var entry = Entry { plane, lineations: [] }
   spec all = grammar.lineations_from(input)
   while input.eat(",") or input.current.spells("L") {

@@ -1,6 +1,6 @@
 // Returns the entry in the output convention, or else the flag's column and message.
-fn converted(text: Str) -> Text {
-  entry = parse(text) catch flag { return "{flag.column}: {flag.problem.message()}" }
+fn converted(text: Str, right_hand: Bool = false) -> Text {
+  entry = parse(text, 1, right_hand) catch flag { return "{flag.column}: {flag.problem.message()}" }
   "{entry}"
 }
 
@@ -50,6 +50,30 @@ test "a form that could mean two planes isn't guessed at" {
   expect converted(each("030 45", "030/45", "120/45")).starts_with("7: which way does it dip?")
   expect converted("30/80E").starts_with("6: dip/bearing takes no compass letters")
   expect converted("045/090") == "5: expected a dip, but three digits make this a bearing"
+}
+
+fn right_handed(text: Str) -> Text { converted(text, right_hand: true) }
+
+test "the right-hand rule is only suggested for a strike that's a number" {
+  expect converted(each("030/45", "30 45")).ends_with("use --right-hand")
+  expect converted("N30E 45", right_hand: each(false, true))
+    == "8: which way does it dip? Add compass letters, as in 030 45SE, "
+      + "or write dip/bearing, as in 45/120"
+}
+
+test "letters that contradict the right-hand rule are flagged, unless the strike is a quadrant" {
+  expect right_handed("030 45nw")
+    == "7: these letters contradict the right-hand rule, "
+      + "by which this plane dips toward 120, not NW"
+  expect right_handed("030 45NE").starts_with("7: a plane can't dip along its own strike")
+  expect right_handed(each("N30E 45NW", "N30E/45W", "210 45NW")) == "45/300"
+}
+
+test "with the right-hand rule, a slash needs a bearing on one side" {
+  expect right_handed(each("30/45", "5 / 5", "30.25°/45.50", "45/95", "0/0", "30/45SE"))
+    .starts_with("1: this could be strike/dip or dip/bearing")
+  expect right_handed(each("030/45", "45/120", "45/S60E", "30, 45")) == "45/120"
+  expect right_handed("30/045 L 45/30") == "30/045 L 045 30"
 }
 
 test "a number that's out of range isn't wrapped or rounded" {
@@ -111,6 +135,11 @@ fn expect_notations_agree(dip: Acute, direction: Bearing) {
   plane = Plane(dip, direction)
   slope = decimal(dip.units)
   expect parse("{plane}").plane == plane
+  expect parse("{plane}", right_hand: true).plane == plane
+  expect parse(
+    "{azimuth_style((direction.units + 27_000) % 36_000)}/{slope}",
+    right_hand: true,
+  ).plane == plane
   expect parse("{slope}/{quadrant_style(direction.units)}").plane == plane
   for strike in [(direction.units + 9000) % 36_000, (direction.units + 27_000) % 36_000] {
     expect parse("{azimuth_style(strike)} {slope}{quarter(direction.units)}").plane == plane

@@ -51,7 +51,13 @@ fn plain_text(line: [u8], first_column: Size) -> Str {
   line.utf8() else panic("every character was decoded")
 }
 
-fn convert(line: [u8], column: Size, tolerance: Acute, above: PlaneAbove?) -> Rewritten {
+fn convert(
+  line: [u8],
+  column: Size,
+  tolerance: Acute,
+  above: PlaneAbove?,
+  right_hand: Bool,
+) -> Rewritten {
   proved require column + line.size <= 1 << 56
 
   spec name = label_of(line)
@@ -69,12 +75,14 @@ fn convert(line: [u8], column: Size, tolerance: Acute, above: PlaneAbove?) -> Re
     fails flag
   }
 
-  claim if is_parsed and notation.parse(written, column + name.char_count()) fails flag {
+  claim if is_parsed
+      and notation.parse(written, column + name.char_count(), right_hand) fails flag {
     fails flag
   }
 
   // An entry is written out between its label and its comment, with a flag for each miss.
-  claim if is_parsed and notation.parse(written, column + name.char_count()) returns parsed {
+  claim if is_parsed
+      and notation.parse(written, column + name.char_count(), right_hand) returns parsed {
     verdict = reach.check(parsed, name, above, tolerance)
     succeeds
       and result.text == with_shorthand(line, parsed.text())
@@ -104,7 +112,7 @@ fn convert(line: [u8], column: Size, tolerance: Acute, above: PlaneAbove?) -> Re
     labels.check(label, column, shorthand)
   }
 
-  entry = notation.parse(shorthand, column + label.char_count())
+  entry = notation.parse(shorthand, column + label.char_count(), right_hand)
   var text = if label.is_empty() { "{entry}" } else { "{label} {entry}" }
   if comment is some(remark) { text.add("  #{remark}") }
   verdict = reach.check(entry, label, above, tolerance)
@@ -116,7 +124,12 @@ fn convert(line: [u8], column: Size, tolerance: Acute, above: PlaneAbove?) -> Re
   }
 }
 
-pub fn rewrite(line: [u8], tolerance: Acute, above: PlaneAbove? = none) -> Rewritten {
+pub fn rewrite(
+  line: [u8],
+  tolerance: Acute,
+  above: PlaneAbove? = none,
+  right_hand: Bool = false,
+) -> Rewritten {
   // A flagged line can't be taken for a good one, nor a good one for a flagged one.
   claim result.text.starts_with("!") == not result.flags.is_empty()
 
@@ -130,11 +143,11 @@ pub fn rewrite(line: [u8], tolerance: Acute, above: PlaneAbove? = none) -> Rewri
   // A line that can't be read is kept as it was. It may have held a plane, so it ends the reach of
   // the one above. Nothing but the mark is added to any line.
   spec note = note_of(line)
-  claim if convert(note, margin(line) + 1, tolerance, above) fails flag {
+  claim if convert(note, margin(line) + 1, tolerance, above, right_hand) fails flag {
     result.flags == [flag] and result.text == "! " + note and result.effect is :ends
   }
 
-  claim if convert(note, margin(line) + 1, tolerance, above) returns plain {
+  claim if convert(note, margin(line) + 1, tolerance, above, right_hand) returns plain {
     result.flags == plain.flags
       and result.unchecked == plain.unchecked
       and result.effect == plain.effect
@@ -144,7 +157,7 @@ pub fn rewrite(line: [u8], tolerance: Acute, above: PlaneAbove? = none) -> Rewri
   trimmed = line.trim_end()
   start = trimmed.skip(0, mark_chars)
   unmarked = trimmed[start..]
-  converted = convert(unmarked, start + 1, tolerance, above) catch flag {
+  converted = convert(unmarked, start + 1, tolerance, above, right_hand) catch flag {
     Rewritten { text: unmarked, flags: [flag], effect: :ends }
   }
 

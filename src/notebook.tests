@@ -273,7 +273,7 @@ test "a wrong part is flagged at its column" (sample: Sample) {
 test "a stray character is flagged at its column" (sample: Sample) {
   not_utf8: List<u8> = [0xb0]
   for index in 0..=sample.parts().size {
-    expect problem_with(sample, index, "§", replacing: 0) is :unexpected(_, some("§")) | :no_side
+    expect problem_with(sample, index, "§", replacing: 0) is :unexpected(_, some("§")) | :no_side(_)
     expect problem_with(sample, index, "\u{1b}", replacing: 0) == :control_character
     expect problem_with(sample, index, not_utf8, replacing: 0) == :not_utf8
   }

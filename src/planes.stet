@@ -8,7 +8,7 @@ pub type Plane { pub readonly dip: Acute, pub readonly direction: Bearing }
   claim if @dip == 90 { @direction < 180 }
 
 // Why a strike and a dip don't describe one plane.
-pub type StrikeError = along_strike | no_side
+pub type StrikeError = along_strike | no_side | against_right_hand
 
 pub fn Plane.new(dip: Acute, direction: Bearing) -> Plane {
   claim result.dip == dip
@@ -64,6 +64,34 @@ pub fn Plane.from_strike(strike: Bearing, dip: Acute, toward: CompassPoint?) -> 
   picks_side = if is_lone_letter { off_strike > 22.5 } else { off_strike >= 45 }
   if not picks_side { fail StrikeError.along_strike }
   Plane(dip, if clockwise_from_strike < 180 { right } else { angles.turn(strike, -90) })
+}
+
+// By the right-hand rule, a plane dips toward its strike plus 90°. Any letters have to agree.
+pub fn Plane.by_right_hand(strike: Bearing, dip: Acute, toward: CompassPoint?) -> Plane {
+  claim match toward {
+    some(letters) => if runs_along(strike, letters) {
+      fails StrikeError.along_strike
+    } else if 0 < dip < 90 and apart(angles.turn(strike, 90), letters.bearing) > 90 {
+      fails StrikeError.against_right_hand
+    } else {
+      succeeds
+    }
+    none => succeeds
+  }
+
+  claim if succeeds { result == Plane(dip, angles.turn(strike, 90)) }
+
+  // The rule never tips a plane away from where the geologist said that it goes down.
+  claim if succeeds and 0 < dip < 90 and toward is some(letters) {
+    apart(result.direction, letters.bearing) < 67.5
+  }
+
+  plane = Plane(dip, angles.turn(strike, 90))
+  if toward is not none and Plane.from_strike(strike, dip, toward) != plane {
+    fail StrikeError.against_right_hand
+  }
+
+  plane
 }
 
 // The output convention: dip, and then downhill bearing, as in 45/120.

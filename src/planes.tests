@@ -37,3 +37,15 @@ test "only flat and vertical planes can do without letters" {
   expect "{Plane.from_strike(each(30, 210), 90, none)}" == "90/120"
   expect Plane.from_strike(30, each(0.01, 89.99), none) fails :no_side
 }
+
+test "the right-hand rule needs no letters, and refuses any that pick the other side" {
+  expect Plane.by_right_hand(30, 45, each<CompassPoint?>(none, :se, :s)) == Plane(45, 120)
+  expect Plane.by_right_hand(270, 45, none) == Plane(45, 0)
+  expect Plane.by_right_hand(30, each(0.01, 89.99), each(:nw, :n)) fails :against_right_hand
+}
+
+test "a flat or vertical plane can't contradict the right-hand rule, but can dip along its strike" {
+  expect Plane.by_right_hand(30, 0, :nw) == Plane(0, 0)
+  expect Plane.by_right_hand(30, 90, :nw) == Plane(90, 120)
+  expect Plane.by_right_hand(30, each(0, 45, 90), :ne) fails :along_strike
+}
