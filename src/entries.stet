@@ -4,7 +4,7 @@ import ./flags { Flag }
 import ./lineations { Lineation }
 import ./planes { Plane }
 
-// A lineation, and the column of its L.
+// A lineation, and the column of its L, or of its word if it was written as a rake.
 pub data Noted { lineation: Lineation, column: Int }
 
 pub data Entry { plane: Plane?, lineations: List<Noted> }

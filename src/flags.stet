@@ -17,6 +17,13 @@ pub type Problem =
   | against_right_hand(strike: Bearing, toward: CompassPoint)
   | letters_after_bearing
   | along_strike(strike: Bearing, toward: CompassPoint)
+  | rake_without_plane
+  | rake_on_flat_plane
+  | negative_rake
+  | rake_too_large
+  | rake_needs_rule
+  | rake_on_vertical_plane
+  | neither_end(strike: Bearing, letters: CompassPoint)
   | leaves_plane(miss: Acute, tolerance: Acute, plane_line: Int?)  // none if it's the same line
 
 pub table Wanted | phrase: Str {
@@ -71,6 +78,20 @@ pub fn Problem.message(self) -> Text {
       one_way = angles.axis(angles.turn(strike, 90))
       "a plane can't dip along its own strike: this one must dip toward {written(one_way, 3)} "
         + "or {written(angles.turn(one_way, 180), 3)}, not {toward.name.upper_ascii()}"
+    }
+    :rake_without_plane => "this rake has no plane on the same line or in reach above"
+    :rake_on_flat_plane => "a flat plane has no strike to measure a rake from. "
+      + "Give the line's bearing, as in L 120 0"
+    :negative_rake => "a rake can't be negative"
+    :rake_too_large => "a rake can't be more than 90° with letters, or 180° without"
+    :rake_needs_rule => "which end of the strike is this rake from? Add compass letters, as in "
+      + "R 30NE. If your notes follow the right-hand rule, use --right-hand"
+    :rake_on_vertical_plane => "this rake needs compass letters, as in R 30NE, "
+      + "since the right-hand rule picks neither end of a vertical plane's strike"
+    :neither_end(strike, letters) => {
+      one_end = angles.axis(strike)
+      "these letters name neither end of the strike: this rake must be from {written(one_end, 3)} "
+        + "or {written(angles.turn(one_end, 180), 3)}, not {letters.name.upper_ascii()}"
     }
     :leaves_plane(miss, tolerance, plane_line) => {
       place = if plane_line is some(number) { " (the plane is on line {number})" } else { "" }

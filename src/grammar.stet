@@ -8,6 +8,7 @@ import ./entries { Noted }
 import ./flags { Flag }
 import ./lineations { Lineation }
 import ./planes { Plane, runs_along }
+import ./rakes
 import ./tokens { Token, Tokens }
 
 // A number has at most one point, and nothing finer than hundredths.
@@ -71,6 +72,12 @@ pub spec fn pair_at(input: Tokens) -> (Bearing, Acute, Tokens)? {
 
 pub spec fn is_flat(token: Token) -> Bool { token.spells("flat") or token.spells("horizontal") }
 
+pub spec fn is_rake(token: Token) -> Bool {
+  token.spells("R") or token.spells("rake") or token.spells("pitch")
+}
+
+pub spec fn is_lineation(token: Token) -> Bool { token.spells("L") or is_rake(token) }
+
 pub spec fn is_dip_first(input: Tokens) -> Bool {
   is_short(input.current) and input.rest().current.spells("/")
 }
@@ -96,7 +103,7 @@ pub spec fn strike_first_at(input: Tokens, right_hand: Bool) -> (Plane, Tokens)?
   right = angles.turn(strike, 90)
   left = angles.turn(strike, -90)
   point = point_of(rest.current) else {
-    if rest.current.kind is :word and not rest.current.spells("L") { return none }
+    if rest.current.kind is :word and not is_lineation(rest.current) { return none }
     return if dip == 0 or dip == 90 or follows_rule { (Plane(dip, right), rest) } else { none }
   }
 
@@ -121,8 +128,34 @@ pub spec fn along_strike_at(input: Tokens) -> Flag? {
   Flag { column: rest.current.column, problem: :along_strike(strike, point) }
 }
 
-pub spec fn lineation_at(input: Tokens) -> (Noted, Tokens)? {
+// The 30NE of R 30NE, as an angle from 0 to 180 from the end at the downhill bearing minus 90°.
+// This doesn't call rakes.measure.
+pub spec fn rake_at(input: Tokens, plane: Plane, right_hand: Bool) -> (Degrees, Tokens)? {
+  angle = try angle_of(input.current)
+  rest = input.rest()
+  if plane.dip == 0 or angle < 0 { return none }
+  point = point_of(rest.current) else {
+    if rest.current.kind is :word and not is_lineation(rest.current) { return none }
+    follows_rule = right_hand and plane.dip < 90 and angle <= 180
+    return if angle == 0 or angle == 90 or follows_rule { (angle, rest) } else { none }
+  }
+
+  if angle > 90 { return none }
+  if rakes.names(point, angles.turn(plane.direction, -90)) { return (angle, rest.rest()) }
+  if rakes.names(point, angles.turn(plane.direction, 90)) { return (180 - angle, rest.rest()) }
+  none
+}
+
+// `plane` is the one that a rake here would be measured in.
+pub spec fn lineation_at(input: Tokens, plane: Plane?, right_hand: Bool) -> (Noted, Tokens)? {
   claim if result is some((_, rest)) { rest.left() < input.left() }
+
+  if is_rake(input.current) {
+    surface = try plane
+    (angle, rest) = try rake_at(input.rest(), surface, right_hand)
+    lineation = rakes.lineation(surface, try rakes.Rake.of(if angle == 180 { 0 } else { angle }))
+    return (Noted { lineation, column: input.current.column }, rest)
+  }
 
   if not input.current.spells("L") { return none }
   (trend, plunge, rest) = try pair_at(input.rest())
@@ -130,16 +163,17 @@ pub spec fn lineation_at(input: Tokens) -> (Noted, Tokens)? {
 }
 
 // All the lineations from here to the end, or none if there's anything else among them.
-pub spec fn lineations_from(input: Tokens) -> [Noted]? {
+pub spec fn lineations_from(input: Tokens, plane: Plane?, right_hand: Bool) -> [Noted]? {
   decreases input.left()
 
   if input.current.kind is :end { return [] }
-  (noted, rest) = try lineation_at(if input.current.spells(",") { input.rest() } else { input })
-  [noted] + try lineations_from(rest)
+  start = if input.current.spells(",") { input.rest() } else { input }
+  (noted, rest) = try lineation_at(start, plane, right_hand)
+  [noted] + try lineations_from(rest, plane, right_hand)
 }
 
-pub spec fn entry_of(input: Tokens, right_hand: Bool) -> (Plane?, [Noted])? {
-  if input.current.spells("L") { return (none, try lineations_from(input)) }
+pub spec fn entry_of(input: Tokens, right_hand: Bool, above: Plane?) -> (Plane?, [Noted])? {
+  if is_lineation(input.current) { return (none, try lineations_from(input, above, right_hand)) }
   (plane, rest) = try plane_at(input, right_hand)
-  (some(plane), try lineations_from(rest))
+  (some(plane), try lineations_from(rest, plane, right_hand))
 }

@@ -156,7 +156,7 @@ pub fn check(label: Str, column: Size, shorthand: Str) {
 
   // "Flat Rock" is a place, so the word only counts if it's listed, or if the line has no
   // other plane. Any other measurement has two numbers, which spares most labels the search.
-  lacks_plane = Tokens(shorthand, 1).current.spells("L")
+  lacks_plane = notation.starts_lineation(Tokens(shorthand, 1).current)
   if not (lacks_plane or label.has(',') or label.has(';') or has_two_numbers(label)) { return }
 
   var input = Tokens(label, column), previous = Token { kind: :end, text: "", column }

@@ -152,6 +152,91 @@ test "the right-hand rule doesn't overrule letters, or settle what could go eith
   })
 }
 
+test "a rake needs no option, and comes out as a lineation" with scenarios {
+  notes = """
+    N30E 45SE R 30NE
+    210 45SE, rake 30 n
+    45/120 Pitch 30°SW
+    45/120 R 90 L 120 45, R 0
+    45/120 R 0SW
+    N30E 90 R 30SW
+    N30E 90 R 90
+    R30: 340 60W R 45N # slicks
+    """
+  stdout = """
+    45/120 L 052.21 20.7
+    45/120 L 052.21 20.7
+    45/120 L 187.79 20.7
+    45/120 L 120 45 L 120 45 L 030 00
+    45/120 L 030 00
+    90/120 L 210 30
+    90/120 L 000 90
+    R30: 60/250 L 313.43 37.76  # slicks
+
+    """
+  with_notes(notes, () => { expect run_command("notes") == CommandResult { stdout } })
+}
+
+test "a line with a bad rake is copied unconverted" with scenarios {
+  notes = "45/120 R 30SE\n45/120 R 90SE\n45/120 R 30\n45/120 R 120NE\nflat R 90\nR 30NE\n"
+    + "030/45 R 30NE\n45/112.5 R 30E\n45/120 R -30NE\n"
+  with_notes(notes, () => {
+    result = run_command("notes")
+    expect result.stdout == notes.lines().map(line => "! {line}\n").join("")
+    expect result.exit_code == 1 and places(result) == "1:12 2:12 3:8 4:10 5:6 6:1 7:8 8:14 9:10"
+  })
+}
+
+test "rakes continue the plane above, and a bad one ends its reach" with scenarios {
+  notes = "F1: 030/45 R 30\n# second set\n  R 150\nF1: R 30SW\nR 180\nF2: R 30\n"
+    + "N30E 45NW R 30\nR 180.01\nR 30\n210/90 R 30\n210/90 R 30SW\n"
+  with_notes(notes, () => {
+    result = run_command("--right-hand notes")
+    expect result.stdout
+      == "F1: 45/120 L 052.21 20.7\n# second set\nL 187.79 20.7\nF1: L 187.79 20.7\nL 030 00\n"
+        + "! F2: R 30\n45/300 L 232.21 20.7\n! R 180.01\n! R 30\n! 210/90 R 30\n90/120 L 210 30\n"
+    expect result.exit_code == 1 and places(result) == "6:5 8:3 9:1 10:8"
+  })
+}
+
+test "a miss beside a rake is flagged where it was written" with scenarios {
+  with_notes("030/45 R 30 L 300 45\nR 90\n337.79/45 R 30\n45/120 L 052.21 20.7\n", () => {
+    expect run_command("--right-hand notes") == CommandResult {
+      exit_code: 1,
+      stdout: "! 45/120 L 052.21 20.7 L 300 45\nL 120 45\n45/067.79 L 000 20.7\n"
+        + "45/120 L 052.21 20.7\n",
+      stderr: "notes:1:13: this lineation leaves its plane by 90°, and the tolerance is 5°\n"
+        + "outcrop: 1 line flagged\n",
+    }
+  })
+}
+
+test "a tolerance of 0 flags a rake that rounding has moved off its plane" with scenarios {
+  with_notes("45/120 R 30NE\nR 90\n90/120 R 30NE\n", () => {
+    expect run_command("--tolerance 0 notes") == CommandResult {
+      exit_code: 1,
+      stdout: "! 45/120 L 052.21 20.7\nL 120 45\n90/120 L 030 30\n",
+      stderr: "notes:1:8: this lineation leaves its plane by 0.01°, and the tolerance is 0°\n"
+        + "outcrop: 1 line flagged\n",
+    }
+
+    expect run_command("--tolerance 0.01 notes").exit_code == 0
+  })
+}
+
+test "a name with flat in it continues its plane, but only while that's in reach" with scenarios {
+  notes =
+    "Flat Rock: 45/120\nFlat Rock: L S60E 45\nFlat Rock: R 30NE\n\nFlat Rock: L 120 45\n030/45\n"
+  with_notes(notes, () => {
+    result = run_command("notes")
+    expect result.stdout
+      == "Flat Rock: 45/120\nFlat Rock: L 120 45\nFlat Rock: L 052.21 20.7\n\n"
+        + "! Flat Rock: L 120 45\n! 030/45\n"
+    expect result.exit_code == 1 and places(result) == "5:1 6:7"
+    expect result.stderr.contains("--right-hand")
+  })
+}
+
 test "a quoted label can be continued" with scenarios {
   with_notes("\"Sample 12/3\": N30E 45SE\n\"Sample 12/3\": L S60E 45\n", () => {
     expect run_command("notes")

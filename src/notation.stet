@@ -2,7 +2,7 @@
 //
 //   entry     = (plane | lineation) {[","] lineation}
 //   plane     = "flat" | "horizontal" | dip "/" bearing | bearing ["/" | ","] dip [compass point]
-//   lineation = "L" bearing ["/" | ","] plunge
+//   lineation = "L" bearing ["/" | ","] plunge | ("R" | "rake" | "pitch") number [compass point]
 //   bearing   = number | ("N" | "S") number ("E" | "W")
 //
 // Before a slash, one or two digits are a dip, and three are a strike. `right_hand` is whether the
@@ -13,6 +13,7 @@ import ./flags { Flag, Problem, Quantity, Wanted }
 import ./grammar
 import ./lineations { Lineation }
 import ./planes { Plane }
+import ./rakes
 import ./tokens { Token, Tokens }
 
 fn flag(token: Token, take problem: Problem) -> Flag { Flag { column: token.column, problem } }
@@ -33,6 +34,12 @@ pub fn compass_point(token: Token) -> CompassPoint? {
 }
 
 pub fn means_flat(token: Token) -> Bool { token.spells("flat") or token.spells("horizontal") }
+
+fn means_rake(token: Token) -> Bool {
+  token.spells("R") or token.spells("rake") or token.spells("pitch")
+}
+
+pub fn starts_lineation(token: Token) -> Bool { token.spells("L") or means_rake(token) }
 
 // Returns none for a number that's too large to hold, so that the caller can name its own limit.
 fn number(token: Token) -> Degrees? {
@@ -111,7 +118,7 @@ pub fn skip_separator(edit input: Tokens) { _ = input.eat("/") or input.eat(",")
 fn read_letters(edit input: Tokens) -> CompassPoint? {
   letters = input.current
   point = compass_point(letters) else {
-    if letters.kind is :word and not letters.spells("L") {
+    if letters.kind is :word and not starts_lineation(letters) {
       fail unexpected(letters, :compass_point)
     }
 
@@ -194,25 +201,57 @@ fn read_plane(edit input: Tokens, right_hand: Bool) -> Plane {
   read_strike_and_dip(edit input, right_hand)
 }
 
-fn read_lineation(edit input: Tokens) -> Noted {
+// Reads a rake from its word on, and returns the line that it makes in the plane.
+fn read_rake(edit input: Tokens, surface: Plane?, right_hand: Bool) -> Lineation {
+  word = input.current
+  plane = surface else fail flag(word, :rake_without_plane)
+  if plane.dip == 0 { fail flag(word, :rake_on_flat_plane) }
+  input.advance()
+
+  digits = input.current
+  if digits.spells("-") and input.peek().kind is :number { fail flag(digits, :negative_rake) }
+  angle = number(digits) else fail flag(digits, :rake_too_large)
+  if not 0 <= angle <= 180 { fail flag(digits, :rake_too_large) }
+  input.advance()
+
+  letters = input.current
+  from = read_letters(edit input)
+  rake = rakes.measure(plane, angle, from, right_hand) catch error {
+    fail match error {
+      :too_large => flag(digits, :rake_too_large)
+      :neither_end(point) => flag(letters, :neither_end(rakes.first_end(plane), point))
+      :rule_not_declared => flag(word, :rake_needs_rule)
+      :vertical_plane => flag(word, :rake_on_vertical_plane)
+    }
+  }
+
+  rakes.lineation(plane, rake)
+}
+
+fn read_lineation(edit input: Tokens, plane: Plane?, right_hand: Bool) -> Noted {
   claim if succeeds { input.left() < (old input).left() }
   claim never fails Flag { problem: :along_strike(_, _), .. }
-  claim match grammar.lineation_at(old input) {
+  claim match grammar.lineation_at(old input, plane, right_hand) {
     some((noted, rest)) => succeeds and result == noted and identical(input, rest)
     none => fails
   }
 
   column = input.current.column
+  if means_rake(input.current) {
+    return Noted { lineation: read_rake(edit input, plane, right_hand), column }
+  }
+
   if not input.eat("L") { fail unexpected(input.current, :lineation) }
   trend = read_bearing(edit input)
   skip_separator(edit input)
   Noted { lineation: Lineation(trend, read_acute(edit input, :plunge)), column }
 }
 
-// `column` is where the text starts in its line.
-pub fn parse(text: Str, column: Size = 1, right_hand: Bool = false) -> Entry {
+// `column` is where the text starts in its line. `above` is the plane that the text continues if it
+// has none of its own.
+pub fn parse(text: Str, column: Size = 1, right_hand: Bool = false, above: Plane? = none) -> Entry {
   // It accepts just what the grammar does, with the very angles that were written.
-  claim match grammar.entry_of(Tokens(text, column), right_hand) {
+  claim match grammar.entry_of(Tokens(text, column), right_hand, above) {
     some((plane, lineations)) =>
       succeeds and result.plane == plane and result.lineations == lineations
     none => fails
@@ -225,18 +264,24 @@ pub fn parse(text: Str, column: Size = 1, right_hand: Bool = false) -> Entry {
   }
 
   var input = Tokens(text, column)
-  plane: Plane? = if input.current.spells("L") { none } else { read_plane(edit input, right_hand) }
+  plane: Plane? = if starts_lineation(input.current) {
+    none
+  } else {
+    read_plane(edit input, right_hand)
+  }
+
   var entry = Entry { plane, lineations: [] }
-  spec all = grammar.lineations_from(input)
-  while input.eat(",") or input.current.spells("L") {
+  surface = plane else above
+  spec all = grammar.lineations_from(input, surface, right_hand)
+  while input.eat(",") or starts_lineation(input.current) {
     decreases input.left()
     invariant entry.plane == plane
-    invariant match grammar.lineations_from(input) {
+    invariant match grammar.lineations_from(input, surface, right_hand) {
       some(rest) => all == some(entry.lineations + rest)
       none => all is none
     }
 
-    entry.lineations.push(read_lineation(edit input))
+    entry.lineations.push(read_lineation(edit input, surface, right_hand))
   }
 
   if input.current.kind is not :end { fail unexpected(input.current, :end) }

@@ -117,6 +117,53 @@ test "a lineation that's incomplete or back to front is flagged" {
   expect converted("030 45 L 120 45").starts_with("8: which way does it dip?")
 }
 
+test "a rake, however it's written" {
+  plane = each("N30E 45SE", "210 45SE,", "45/120", "45/S60E")
+  expect converted("{plane} {each("R 30NE", "r30n", "Rake 30.00° e", "PITCH 030 NNE")}")
+    == "45/120 L 052.21 20.7"
+}
+
+test "a rake keeps its place among the lineations, and can follow a plane with no letters" {
+  expect converted("45/120 R 90 L 10 10, R 0 R 30SW L 20 20")
+    == "45/120 L 120 45 L 010 10 L 030 00 L 187.79 20.7 L 020 20"
+  expect converted("030 90 R 30SW") == "90/120 L 210 30"
+  expect right_handed("030/45 pitch 30") == "45/120 L 052.21 20.7"
+  expect converted("030/45 R 30NE").starts_with("8: which way does it dip?")
+}
+
+test "a rake is flagged at its letters if they name neither end" {
+  expect converted("45/{each(120, 300)} R {each("00", "30", "90")}se")
+    == "12: these letters name neither end of the strike: this rake must be from 030 or 210, not SE"
+  expect converted("45/120 R 30EN") == `12: expected compass letters such as SE, but found "EN"`
+}
+
+test "a rake is flagged at its angle if that's negative, too large or too precise" {
+  right_hand = each(false, true)
+  expect converted("45/120 R {each("-30NE", "-30")}", right_hand) == "10: a rake can't be negative"
+  too_large = each("90.01NE", "120SE", "180.01", "200 x", "9".repeat(40))
+  expect converted("45/120 R {too_large}", right_hand)
+    == "10: a rake can't be more than 90° with letters, or 180° without"
+  expect converted("45/120 R 30.001NE", right_hand)
+    == "10: an angle can have at most two decimal places"
+  expect converted("45/120 R NE", right_hand) == `10: expected a number, but found "NE"`
+}
+
+test "a rake is flagged at its word if it lacks letters, or a plane with a strike" {
+  expect converted("45/120 R {each(30, 150, 180)}")
+    .starts_with("8: which end of the strike is this rake from?")
+  expect converted("90/120 R {each(30, 180)}", right_hand: each(false, true))
+    .starts_with("8: this rake needs compass letters")
+  rake = each("R 0", "R 90", "R 30NE", "R 200")
+  expect right_handed("{each("flat ", "0/120", "030 0")} {rake}")
+    .starts_with("7: a flat plane has no strike")
+  expect right_handed("L 1 2 {rake}")
+    == "7: this rake has no plane on the same line or in reach above"
+}
+
+test "a bad rake is flagged before a later mistake" {
+  expect converted("45/120 R 30SE L 400 10").starts_with("12: these letters")
+}
+
 // These write the notations in their own way, in hundredths of a degree, and not with src/angles.
 fn decimal(units: Int) -> Text { "{units / 100}.{(units % 100).zero_pad(2)}" }
 

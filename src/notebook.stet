@@ -6,6 +6,7 @@ import ./flags { Flag }
 import ./labels
 import ./lineations
 import ./notation
+import ./rakes
 import ./reach { Effect, PlaneAbove }
 
 // `text` has no line ending. It's bytes, because a line that isn't UTF-8 is kept as it was.
@@ -67,6 +68,7 @@ fn convert(
     and shorthand_of(line).chars.all(char => char.is_space())
   spec has_entry = plain_text(line, column) succeeds and not is_blank
   spec is_repeated = above is some(stated) and name == stated.label
+  spec in_reach = reach.continued(name, above)?.plane
   spec is_parsed = has_entry and (is_repeated or labels.check(name, column, written) succeeds)
 
   // No flag is swallowed or changed on its way up.
@@ -76,13 +78,13 @@ fn convert(
   }
 
   claim if is_parsed
-      and notation.parse(written, column + name.char_count(), right_hand) fails flag {
+      and notation.parse(written, column + name.char_count(), right_hand, in_reach) fails flag {
     fails flag
   }
 
   // An entry is written out between its label and its comment, with a flag for each miss.
   claim if is_parsed
-      and notation.parse(written, column + name.char_count(), right_hand) returns parsed {
+      and notation.parse(written, column + name.char_count(), right_hand, in_reach) returns parsed {
     verdict = reach.check(parsed, name, above, tolerance)
     succeeds
       and result.text == with_shorthand(line, parsed.text())
@@ -108,11 +110,9 @@ fn convert(
   shorthand = body.trim_end()
 
   // A label that passed as a name on its plane's line is still one below it.
-  if not (above is some(stated) and label == stated.label) {
-    labels.check(label, column, shorthand)
-  }
-
-  entry = notation.parse(shorthand, column + label.char_count(), right_hand)
+  continued = reach.continued(label, above)
+  if continued is none { labels.check(label, column, shorthand) }
+  entry = notation.parse(shorthand, column + label.char_count(), right_hand, continued?.plane)
   var text = if label.is_empty() { "{entry}" } else { "{label} {entry}" }
   if comment is some(remark) { text.add("  #{remark}") }
   verdict = reach.check(entry, label, above, tolerance)
@@ -133,8 +133,8 @@ pub fn rewrite(
   // A flagged line can't be taken for a good one, nor a good one for a flagged one.
   claim result.text.starts_with("!") == not result.flags.is_empty()
 
-  // No line can stop the run, unless the floats in a miss are out of range.
-  claim never panics except [lineations.Lineation.miss]
+  // No line can stop the run, unless the floats in a miss or a rake are out of range.
+  claim never panics except [lineations.Lineation.miss, rakes.rounded_angle]
   claim terminates
 
   // One line in never gives two lines out.

@@ -168,6 +168,25 @@ test "a label is searched unless it exactly repeats that of the plane in reach" 
     == [in_label]
 }
 
+test "a rake is measured in its own line's plane, or else in the one that it continues" {
+  above = PlaneAbove { plane: Plane(45, 120), label: "A1:", line_number: 7 }
+  label = each("", "A1: ")
+  expect rewrite("{label}R 30NE", 5, above)
+    == Rewritten { text: "{label}L 052.21 20.7".into_bytes(), effect: :keeps }
+  expect rewrite("{label}60/200 R 90", 5, above).text == "{label}60/200 L 200 60".bytes
+  expect rewrite("A2: L S60E 45 R 90", 5, above) == Rewritten {
+    text: "! A2: L S60E 45 R 90".bytes,
+    flags: [Flag { column: 15, problem: :rake_without_plane }],
+    effect: :ends,
+  }
+}
+
+test "a label isn't searched for rakes, but is for a flat plane that they might be on" {
+  label = each("R30:", "R 30NE:", "pitch 2, rake 90:")
+  expect outcome("{label} 45/120 R 90") == "{label} 45/120 L 120 45"
+  expect rewrite("bed flat: R 90", 5).flags == [Flag { column: 5, problem: :measurement_in_label }]
+}
+
 test "a comment keeps a plane in reach, unless it's flagged, and a blank line doesn't" {
   expect rewrite(each("#", " # 60/200", "! # wet", "\u{a0}# wet"), 5).effect == :keeps
   expect rewrite(each("", " \t", "!", "\u{a0}", "# \u{1b}", "A1:", "L 120"), 5).effect == :ends

@@ -8,7 +8,7 @@ import ./planes { Plane }
 pub type Rake = Degrees where 0 <= it < 180
 
 // Why an angle and its letters don't describe one line in a plane.
-pub type RakeError = too_large | neither_end | rule_not_declared | vertical_plane
+pub type RakeError = too_large | neither_end(CompassPoint) | rule_not_declared | vertical_plane
 
 // The end of the strike that the right-hand rule measures from.
 pub fn first_end(plane: Plane) -> Bearing { angles.turn(plane.direction, -90) }
@@ -30,7 +30,7 @@ pub fn measure(plane: Plane, angle: Degrees, from: CompassPoint?, right_hand: Bo
     } else if names(letters, angles.turn(plane.direction, 90)) {
       succeeds and result == if angle == 0 { 0 } else { 180 - angle }
     } else {
-      fails RakeError.neither_end
+      fails RakeError.neither_end(letters)
     }
     none => if angle > 180 {
       fails RakeError.too_large
@@ -57,7 +57,7 @@ pub fn measure(plane: Plane, angle: Degrees, from: CompassPoint?, right_hand: Bo
   off_strike = min(clockwise % 180, 180 - clockwise % 180)
   is_lone_letter = letters is :n | :e | :s | :w
   names_an_end = if is_lone_letter { off_strike < 67.5 } else { off_strike <= 45 }
-  if not names_an_end { fail RakeError.neither_end }
+  if not names_an_end { fail RakeError.neither_end(letters) }
   if 90 < clockwise < 270 { (180 - angle) % 180 } else { angle }
 }
 

@@ -13,9 +13,9 @@ test "letters name the end that a rake is measured from, with or without the rig
 
 test "a lone letter must be less than 67.5° from an end, and longer ones at most 45°" {
   expect measure(Plane(45, 112.51), 30, :e, false) == 30
-  expect measure(Plane(45, 112.5), each(0, 30, 90), each(:e, :w), false) fails :neither_end
+  expect measure(Plane(45, 112.5), each(0, 30, 90), each(:e, :w), false) fails :neither_end(_)
   expect measure(Plane(45, 90), 30, each(:se, :sw), false) == 150
-  expect measure(Plane(45, 89.99), 30, each(:ne, :sw), false) fails :neither_end
+  expect measure(Plane(45, 89.99), 30, each(:ne, :sw), false) fails :neither_end(_)
 }
 
 test "without letters, only 0 and 90 are read unless the right-hand rule gives an end" {

@@ -26,6 +26,14 @@ pub fn after_line(take above: PlaneAbove?, take effect: Effect, line_number: Int
   }
 }
 
+// The plane that a line with this label continues, if it has no plane of its own.
+pub fn continued(label: Str, above: PlaneAbove?) -> read PlaneAbove? {
+  claim result
+    == if above is some(stated) and (label == "" or label == stated.label) { above } else { none }
+
+  if above is some(stated) and (label.is_empty() or label == stated.label) { stated } else { none }
+}
+
 pub data Verdict { flags: List<Flag> = [], unchecked: Size = 0, effect: Effect }
 
 pub fn check(entry: Entry, label: Str, above: PlaneAbove?, tolerance: Acute) -> Verdict {
@@ -52,7 +60,7 @@ pub fn check(entry: Entry, label: Str, above: PlaneAbove?, tolerance: Acute) -> 
     return Verdict { flags: found, effect: :starts(plane, label) }
   }
 
-  if above is some(stated) and (label.is_empty() or label == stated.label) {
+  if continued(label, above) is some(stated) {
     found = misses(entry.lineations, stated.plane, tolerance, stated.line_number)
     return Verdict { flags: found, effect: :keeps }
   }
