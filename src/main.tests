@@ -1,7 +1,7 @@
 // These tests run the real main on a simulated machine.
 import server/scenarios { CommandResult, run_command, start_command }
 import ./angles { Bearing }
-import ./samples { Sample, shortest }
+import ./samples { Sample, quarter, shortest }
 
 // Runs a test's commands on a machine whose file "notes" holds this text.
 fn with_notes(notes: Str, scene: fn()) {
@@ -439,6 +439,80 @@ test "lineations get the same misses on their plane's line as below it" (
       expect below.exit_code == beside.exit_code and not below.stderr.contains("not checked")
       expect miss_messages(below)
         == miss_messages(beside).map(message => "{message} (the plane is on line 1)")
+    }
+  })
+}
+
+test "a drawn rake is the same however it and its plane are written, beside it or below" (
+  drawn: Sample,
+  rake: Acute,
+) with scenarios {
+  // A flat plane has no rakes, and a vertical one has no end to measure from without letters.
+  dip = max(drawn.dip, 0.01)
+  first_end = (drawn.direction.units + 27_000) % 36_000
+  second_end = (drawn.direction.units + 9000) % 36_000
+  planes = [
+    Sample { ..drawn, dip, plunges: [], has_comment: false, uses_far_end: false }.line(),
+    "{dip}/{shortest(drawn.direction.units, 3)}",
+    "{shortest(first_end, 3)}/{dip}",
+  ]
+
+  var near: List<Text> = ["R {rake}{quarter(first_end)}"]
+  var far: List<Text> = ["R {rake}{quarter(second_end)}"]
+  if dip < 90 {
+    near.push("rake {rake}")
+    far.push("pitch {180 - rake}")
+  }
+
+  with_notes("", () => {
+    for spellings in [near, far] {
+      notes = planes
+        .flat_map(plane => spellings.map(written => "{plane} {written}\n{written}\n"))
+        .join("")
+      result = run_command("--right-hand -t 0.01", input: notes)
+      expect result.exit_code == 0 and result.stderr == ""
+      lineations = result.stdout.lines().map(line => line.cut_text("L ").1)
+      expect lineations[0] is not none and lineations.all(found => found == lineations[0])
+    }
+  })
+}
+
+// Each of these is read, or flagged, according to the options and the lines above it.
+table FaultNote | text: Str {
+  right_handed  | "030/45"
+  left_handed   | "030 45NW"
+  quadrant      | "N30E 45NW R 30SW"
+  either_way    | "30/45"
+  vertical      | "210 90"
+  flat          | "flat"
+  named         | "Flat Rock: 45/120"
+  named_rake    | "Flat Rock: R 30NE"
+  lettered_rake | "R 30NE"
+  bare_rake     | "R 150"
+  down_dip      | "L 120 45, R 90"
+  comment       | "# R 30"
+  blank         | ""
+}
+
+type FaultNotes = List<FaultNote> where it.size <= 12
+
+test "a drawn fault notebook survives a second run, and means the same with either option" (
+  drawn: FaultNotes,
+  is_strict: Bool,
+) with scenarios {
+  with_notes(drawn.map(note => "{note.text}\n").join(""), () => {
+    outputs = ["", "--right-hand"].map(option => {
+      options = "-t {if is_strict { 0 } else { 5 }} {option}"
+      first = run_command("{options} notes")
+      second = run_command(options, input: first.stdout)
+      expect second.stdout == first.stdout and second.exit_code == first.exit_code
+      first.stdout
+    })
+
+    // One run may have had a plane to check a line against where the other didn't.
+    for index, note in drawn {
+      both = outputs.map(output => output.lines()[index].trim_prefix("! "))
+      expect both[0] == both[1] or both.has(note.text)
     }
   })
 }

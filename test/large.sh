@@ -1,11 +1,12 @@
 #!/bin/sh
 # Runs a very long notebook, and some very long lines, through the built program, $PROGRAM.
 set -eu
+options=
 
-# Converts the file "in", and checks the exit code, the output and the last message.
+# Converts the file "in" with $options, and checks the exit code, the output and the last message.
 expect_run() {
   code=0
-  "$PROGRAM" in > out 2> err || code=$?
+  "$PROGRAM" $options in > out 2> err || code=$?
   [ "$code" = "$1" ] || { echo "expected exit code $1, but got $code"; exit 1; }
   cmp expected out
   [ "$(tail -n 1 err)" = "$2" ] || { echo "expected '$2', but got: $(tail -n 1 err)"; exit 1; }
@@ -42,4 +43,14 @@ grep -q '^in:1000002:1: .* by 90°.* (the plane is on line 1)$' err
 
 { printf '45/120.'; repeat 1000000 '0000000000'; echo; } > in
 echo '45/120' > expected
+expect_run 0 ''
+
+# Nor may a rake copy the label of the plane that it continues.
+options=--right-hand
+{ repeat 1000000 'long name '; echo ': 030/45'; repeat 1000000 'R 150\n'; } > in
+{ repeat 1000000 'long name '; echo ': 45/120'; repeat 1000000 'L 187.79 20.7\n'; } > expected
+expect_run 0 ''
+
+{ printf '030/45'; repeat 200000 ' R 30'; echo; } > in
+{ printf '45/120'; repeat 200000 ' L 052.21 20.7'; echo; } > expected
 expect_run 0 ''
