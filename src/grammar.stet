@@ -177,3 +177,24 @@ pub spec fn entry_of(input: Tokens, right_hand: Bool, above: Plane?) -> (Plane?,
   (plane, rest) = try plane_at(input, right_hand)
   (some(plane), try lineations_from(rest, plane, right_hand))
 }
+
+// An entry that's read both with and without the right-hand rule means the same in both.
+pub proof fn rule_changes_no_meaning(input: Tokens, above: Plane?) {
+  claim if entry_of(input, false, above) is some(plain)
+      and entry_of(input, true, above) is some(ruled) {
+    plain == ruled
+  }
+
+  rule_changes_no_lineation(input, above)
+  if plane_at(input, false) is some((plane, rest)) { rule_changes_no_lineation(rest, plane) }
+}
+
+proof fn rule_changes_no_lineation(input: Tokens, plane: Plane?) {
+  decreases input.left()
+  claim if lineations_from(input, plane, false) is some(plain) {
+    lineations_from(input, plane, true) == plain
+  }
+
+  start = if input.current.spells(",") { input.rest() } else { input }
+  if lineation_at(start, plane, false) is some((_, rest)) { rule_changes_no_lineation(rest, plane) }
+}

@@ -97,3 +97,18 @@ pub proof fn ends_agree(plane: Plane, angle: Acute, first: CompassPoint, second:
   claim measure(plane, angle, first, false) == measure(plane, angle, none, true)
   claim measure(plane, angle, second, false) == measure(plane, 180 - angle, none, true)
 }
+
+// A line never comes out on the other side of the dip from the end that the geologist named.
+pub proof fn keeps_named_end(
+  plane: Plane,
+  angle: Acute,
+  letters: CompassPoint,
+  end: Bearing,
+  right_hand: Bool,
+) {
+  require 0 < angle < 90, apart(end, plane.direction) == 90, names(letters, end)
+
+  claim if lineation(plane, measure(plane, angle, letters, right_hand)) returns line {
+    if 0 < line.plunge < 90 { apart(line.trend, end) <= 90 }
+  }
+}
