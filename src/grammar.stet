@@ -185,6 +185,7 @@ pub proof fn rule_changes_no_meaning(input: Tokens, above: Plane?) {
     plain == ruled
   }
 
+  // The lineations either continue the plane above, or follow the entry's own.
   rule_changes_no_lineation(input, above)
   if plane_at(input, false) is some((plane, rest)) { rule_changes_no_lineation(rest, plane) }
 }
