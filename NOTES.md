@@ -1,15 +1,17 @@
 # Notes
 
 ## Open questions about the spec
-- **Should `--right-hand` widen the search in labels?** With it, `30 45` is a whole plane, but a
-  label is searched just as without it, so `30 45 slicks: L 300 45` passes with its lineation
-  unchecked. `030 45` and `30/45` are found. The alternative would also flag `Stop 3, 15 m:`.
+- **Should a bearing with a `T` be read without `--declination`?** With the option it's read as
+  already true, or a second run would change corrected notes, against rule 8. Without it, `45/132T` is
+  flagged, as it always was, since there's no telling how it lies to a compass bearing or to letters
+  near it. So corrected notes need the option on every later run.
 
 ## Rules that must always hold
 1. However I write a plane or a line, I get the same output, even around north, and even if it's
    flat or vertical.
 2. What comes out is the plane or the line that I measured: nothing is rounded, flipped or guessed.
    The only exception is that a rake's bearing and plunge are each rounded to the nearest 0.01°.
+   With `--declination`, it's that same plane or line, given from true north.
 3. A plane that dips along its own strike is always flagged, and never repaired. That includes any
    letters within 22.5° of the strike. A plane whose letters do point downhill is never flagged for
    that, and an accepted plane always dips to the side that my letters name.
@@ -26,8 +28,16 @@
    below it.
 10. The right-hand rule is never assumed unless I declare it, and never overrules my letters. A
     measurement that's read both with and without the option means the same in both.
+11. Every bearing that I measured comes out turned by exactly my declination, with nothing more
+    rounded.
+12. Correcting a measurement never changes whether it's flagged, or the size of its miss.
 
 ## Other rules that a user would notice
+- A declination has only digits and a point before its letter, so `+12E`, `12°E`, `12 E` and
+  `12.000E` are bad options. `012E` and `.5W` are read.
+- A `T` is only read where the output has one: directly after a number that's a downhill bearing or
+  a lineation's. It can be in either case, or follow a `°`. `45/132 T`, `45/S48ET` and `042T 45SE`
+  are flagged.
 - Columns start at 1 and count characters, so a tab or a `°` is one column.
 - A dip along the strike or against the right-hand rule is flagged at its letters, and a miss at the
   lineation's `L` or the rake's word.
