@@ -122,6 +122,12 @@ test "a label can't hide a measurement or stand in for one" {
   expect outcome("a: N30E   # dip?") == "! a: N30E   # dip? @8"
 }
 
+test "the right-hand rule doesn't widen the search in labels" {
+  line = "30 45 slicks: L 300 45"
+  expect rewrite(line, 5, right_hand: each(false, true))
+    == Rewritten { text: line.bytes, unchecked: 1, effect: :ends }
+}
+
 test "a slash or a point beside a measurement doesn't hide it in a label" {
   (line, column) = each(
     ("S1/45/120 slicks: L 300 45", 2),
