@@ -1,5 +1,6 @@
 // What one line of notes measures, and whether its lineations lie in its plane.
 import ./angles { Acute }
+import ./declinations { Declination }
 import ./flags { Flag }
 import ./lineations { Lineation }
 import ./planes { Plane }
@@ -39,18 +40,20 @@ pub fn misses(measured: [Noted], plane: Plane, tolerance: Acute, plane_line: Int
   found
 }
 
-pub Entry is Shown {
-  fn text(self) -> Text {
-    // The plane comes first, and then every lineation, once and in the order that it was noted.
-    spec lines = @lineations.map(noted => noted.lineation.text())
-    claim result
-      == if @plane is some(plane) { ([plane.text()] + lines).join(" ") } else { lines.join(" ") }
+pub fn Entry.written(self, declination: Declination?) -> Text {
+  // The plane comes first, and then every lineation, once and in the order that it was noted.
+  spec lines = @lineations.map(noted => noted.lineation.written(declination))
+  claim result
+    == if @plane is some(plane) {
+      ([plane.written(declination)] + lines).join(" ")
+    } else {
+      lines.join(" ")
+    }
 
-    claim not result.has('\n')
+  claim not result.has('\n')
 
-    var parts = List<Text>()
-    if @plane is some(plane) { parts.push("{plane}") }
-    for noted in @lineations { parts.push("{noted.lineation}") }
-    parts.join(" ")
-  }
+  var parts = List<Text>()
+  if @plane is some(plane) { parts.push(plane.written(declination)) }
+  for noted in @lineations { parts.push(noted.lineation.written(declination)) }
+  parts.join(" ")
 }

@@ -1,5 +1,6 @@
 // A line in the rock, such as a scratch, and how far it strays from a plane.
 import ./angles { Acute, Bearing, apart, reads_as }
+import ./declinations { Declination }
 import ./planes { Plane }
 
 // `trend` is the bearing of the lower end, and `plunge` is the angle below horizontal. A level line
@@ -26,6 +27,21 @@ pub Lineation is Shown {
     claim not result.has('\n')
 
     "L {angles.written(@trend, 3)} {angles.written(@plunge, 2)}"
+  }
+}
+
+// The same line, with its bearing from true north.
+pub fn Lineation.corrected(self, declination: Declination) -> Lineation {
+  Lineation(declination.to_true(@trend), @plunge)
+}
+
+// With a declination, the bearing is corrected and marked, as in L 132T 45. A vertical line has
+// none.
+pub fn Lineation.written(self, declination: Declination?) -> Text {
+  if declination is some(known) and @plunge < 90 {
+    "L {angles.written(@corrected(known).trend, 3)}T {angles.written(@plunge, 2)}"
+  } else {
+    @text()
   }
 }
 

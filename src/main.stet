@@ -78,11 +78,11 @@ fn convert_lines(options: Options, add: fn([u8]) fails io.Error) -> Tally {
   claim if succeeds { (result.flagged == 0) == is_clean() }
 
   // The first line has no plane in reach, and each other has just what the line before it left.
-  claim before notebook.rewrite(_, _, given, _) {
+  claim before notebook.rewrite(_, _, given, _, _) {
     if notebook.rewrite.calls.size == 0 {
       given is none
     } else {
-      last notebook.rewrite(_, _, earlier, _) returned latest
+      last notebook.rewrite(_, _, earlier, _, _) returned latest
         and given == reach.after_line(earlier, latest.effect, notebook.rewrite.calls.size)
     }
   }
@@ -91,7 +91,7 @@ fn convert_lines(options: Options, add: fn([u8]) fails io.Error) -> Tally {
   var tally = Tally {}, above: PlaneAbove? = none
   io.reader_or_stdin(options.file?.path()).each_line(line => {
     claim if succeeds {
-      any notebook.rewrite(given, _, _, _) returned _ { given == line }
+      any notebook.rewrite(given, _, _, _, _) returned _ { given == line }
     }
 
     tally.lines += 1
@@ -129,7 +129,7 @@ fn main() -> u8 {
 
   // Every line is held to the tolerance that the user gave, and to the right-hand rule just if
   // they declared it.
-  claim before notebook.rewrite(_, tolerance, _, right_hand) {
+  claim before notebook.rewrite(_, tolerance, _, right_hand, _) {
     any cli.read<Options>(_, _, _, _, _) returned given {
       tolerance == given.tolerance and right_hand == given.right_hand
     }

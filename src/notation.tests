@@ -1,7 +1,7 @@
 // Returns the entry in the output convention, or else the flag's column and message.
 fn converted(text: Str, right_hand: Bool = false) -> Text {
   entry = parse(text, 1, right_hand) catch flag { return "{flag.column}: {flag.problem.message()}" }
-  "{entry}"
+  entry.written(none)
 }
 
 test "the spec's plane, however it's written" {

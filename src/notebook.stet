@@ -2,6 +2,7 @@
 //
 //   line = ["!"] [[label ":"] entry] ["#" comment]
 import ./angles { Acute }
+import ./declinations { Declination }
 import ./flags { Flag }
 import ./labels
 import ./lineations
@@ -58,6 +59,7 @@ fn convert(
   tolerance: Acute,
   above: PlaneAbove?,
   right_hand: Bool,
+  declination: Declination?,
 ) -> Rewritten {
   proved require column + line.size <= 1 << 56
 
@@ -87,7 +89,7 @@ fn convert(
       and notation.parse(written, column + name.char_count(), right_hand, in_reach) returns parsed {
     verdict = reach.check(parsed, name, above, tolerance)
     succeeds
-      and result.text == with_shorthand(line, parsed.text())
+      and result.text == with_shorthand(line, parsed.written(declination))
       and result.flags == verdict.flags
       and result.unchecked == verdict.unchecked
       and result.effect == verdict.effect
@@ -113,7 +115,8 @@ fn convert(
   continued = reach.continued(label, above)
   if continued is none { labels.check(label, column, shorthand) }
   entry = notation.parse(shorthand, column + label.char_count(), right_hand, continued?.plane)
-  var text = if label.is_empty() { "{entry}" } else { "{label} {entry}" }
+  var text = entry.written(declination)
+  if not label.is_empty() { text = "{label} {text}" }
   if comment is some(remark) { text.add("  #{remark}") }
   verdict = reach.check(entry, label, above, tolerance)
   Rewritten {
@@ -129,6 +132,7 @@ pub fn rewrite(
   tolerance: Acute,
   above: PlaneAbove? = none,
   right_hand: Bool = false,
+  declination: Declination? = none,
 ) -> Rewritten {
   // A flagged line can't be taken for a good one, nor a good one for a flagged one.
   claim result.text.starts_with("!") == not result.flags.is_empty()
@@ -143,11 +147,18 @@ pub fn rewrite(
   // A line that can't be read is kept as it was. It may have held a plane, so it ends the reach of
   // the one above. Nothing but the mark is added to any line.
   spec note = note_of(line)
-  claim if convert(note, margin(line) + 1, tolerance, above, right_hand) fails flag {
+  claim if convert(note, margin(line) + 1, tolerance, above, right_hand, declination) fails flag {
     result.flags == [flag] and result.text == "! " + note and result.effect is :ends
   }
 
-  claim if convert(note, margin(line) + 1, tolerance, above, right_hand) returns plain {
+  claim if convert(
+    note,
+    margin(line) + 1,
+    tolerance,
+    above,
+    right_hand,
+    declination,
+  ) returns plain {
     result.flags == plain.flags
       and result.unchecked == plain.unchecked
       and result.effect == plain.effect
@@ -157,7 +168,7 @@ pub fn rewrite(
   trimmed = line.trim_end()
   start = trimmed.skip(0, mark_chars)
   unmarked = trimmed[start..]
-  converted = convert(unmarked, start + 1, tolerance, above, right_hand) catch flag {
+  converted = convert(unmarked, start + 1, tolerance, above, right_hand, declination) catch flag {
     Rewritten { text: unmarked, flags: [flag], effect: :ends }
   }
 

@@ -1,4 +1,5 @@
 import ./angles { CompassPoint, Degrees }
+import ./declinations { Offset }
 import ./flags { Problem }
 import ./planes { Plane }
 import ./samples { Role, Sample }
@@ -196,6 +197,35 @@ test "a label isn't searched for rakes, but is for a flat plane that they might 
 test "a comment keeps a plane in reach, unless it's flagged, and a blank line doesn't" {
   expect rewrite(each("#", " # 60/200", "! # wet", "\u{a0}# wet"), 5).effect == :keeps
   expect rewrite(each("", " \t", "!", "\u{a0}", "# \u{1b}", "A1:", "L 120"), 5).effect == :ends
+}
+
+// Like `outcome`, with a declination of this many degrees east.
+fn corrected(line: Str, east: Offset) -> Text {
+  rewritten = rewrite(line, 5, declination: Declination { east })
+  rewritten.text.utf8_lossy() + rewritten.flags.map(flag => " @{flag.column}").join("")
+}
+
+test "each bearing is corrected and marked, even by 0° or on a line with a miss" {
+  expect corrected("N30E 45SE L 120 45 R 30NE", 12) == "45/132T L 132T 45 L 064.21T 20.7"
+  expect corrected("12.25/002.01", -3.5) == "12.25/358.51T"
+  expect corrected("45/360 L 0 45", 0) == "45/000T L 000T 45"
+  expect corrected("45/120 L 300 45", 12) == "! 45/132T L 312T 45 @8"
+}
+
+test "a vertical plane or a level line gets its corrected bearing that's below 180" {
+  expect corrected(each("90/175 L 085 0", "90/355 L 265 0"), 12) == "90/007T L 097T 00"
+  expect corrected(each("90/095 L 005 0", "90/275 L 185 0"), -12) == "90/083T L 173T 00"
+  expect corrected("90/168", 12) == "90/000T"
+}
+
+test "a flat plane and a vertical line have no bearing to correct" {
+  expect corrected(each("flat", "00/120", "030 0"), 12) == "00/000"
+  expect corrected(each("L 123 90", "L 000 90"), 12) == "L 000 90"
+}
+
+test "labels, comments and lines that can't be read aren't corrected" {
+  expect corrected("Stop 030: 30/350 # was 30/350", 12) == "Stop 030: 30/002T  # was 30/350"
+  expect corrected("45/120 L 120 45 R 30", 12) == "! 45/120 L 120 45 R 30 @17"
 }
 
 // Pieces of lines, since random bytes hardly ever parse.

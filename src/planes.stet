@@ -1,5 +1,6 @@
 // A rock surface, kept in the one form that all of its notations share.
 import ./angles { Acute, Bearing, CompassPoint, apart, reads_as }
+import ./declinations { Declination }
 
 // `direction` is the downhill bearing. A flat plane has none and a vertical one has two, so the
 // claims choose, and then two Planes are equal exactly when they're the same surface.
@@ -104,6 +105,16 @@ pub Plane is Shown {
 
     "{angles.written(@dip, 2)}/{angles.written(@direction, 3)}"
   }
+}
+
+// The same surface, with its downhill bearing from true north.
+pub fn Plane.corrected(self, declination: Declination) -> Plane {
+  Plane(@dip, declination.to_true(@direction))
+}
+
+// With a declination, the bearing is corrected and marked, as in 45/132T. A flat plane has none.
+pub fn Plane.written(self, declination: Declination?) -> Text {
+  if declination is some(known) and @dip > 0 { "{@corrected(known)}T" } else { @text() }
 }
 
 // A strike from either end, with any letters that point downhill, gives the same plane as the dip
