@@ -10,6 +10,8 @@ pub data Declination { east: Offset }
 
 pub fn Declination.to_true(self, magnetic: Bearing) -> Bearing { angles.turn(magnetic, @east) }
 
+pub fn Declination.to_magnetic(self, bearing: Bearing) -> Bearing { angles.turn(bearing, -@east) }
+
 pub Declination is Shown {
   fn text(self) -> Text {
     angles.written(@east.abs()) + if @east < 0 { "W" } else { "E" }

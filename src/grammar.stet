@@ -4,6 +4,7 @@
 // Each `_at` function returns what starts at the current token and the tokens that are left after
 // it, or none if that isn't what's written there.
 import ./angles { Acute, Bearing, CompassPoint, Degrees, Pole, apart }
+import ./declinations { Declination }
 import ./entries { Noted }
 import ./flags { Flag }
 import ./lineations { Lineation }
@@ -63,7 +64,23 @@ pub spec fn bearing_at(input: Tokens) -> (Bearing, Tokens)? {
   (try Bearing.of(if angle == 360 { 0 } else { angle }), input.rest())
 }
 
-// A bearing and then a slope, which are a strike and a dip, or else a trend and a plunge.
+// As in 132T, with nothing but a degree sign between the two.
+pub spec fn is_marked_true(input: Tokens) -> Bool {
+  mark = input.rest().current
+  input.current.kind is :number and mark.spells("T") and mark.column == input.column
+}
+
+// A downhill bearing or a lineation's, as the compass would give it.
+pub spec fn direction_at(input: Tokens, declination: Declination?) -> (Bearing, Tokens)? {
+  (bearing, rest) = try bearing_at(input)
+  if declination is some(known) and is_marked_true(input) {
+    return (angles.turn(bearing, -known.east), rest.rest())
+  }
+
+  (bearing, rest)
+}
+
+// A strike and then a dip.
 pub spec fn pair_at(input: Tokens) -> (Bearing, Acute, Tokens)? {
   (bearing, rest) = try bearing_at(input)
   slope = past_separator(rest)
@@ -88,9 +105,9 @@ pub spec fn is_either_way(input: Tokens) -> Bool {
 }
 
 // As in 45/120.
-pub spec fn dip_first_at(input: Tokens) -> (Plane, Tokens)? {
+pub spec fn dip_first_at(input: Tokens, declination: Declination?) -> (Plane, Tokens)? {
   dip = try slope_of(input.current)
-  (direction, rest) = try bearing_at(past_separator(input.rest()))
+  (direction, rest) = try direction_at(past_separator(input.rest()), declination)
   if point_of(rest.current) is not none { return none }
   (Plane(dip, direction), rest)
 }
@@ -113,10 +130,18 @@ pub spec fn strike_first_at(input: Tokens, right_hand: Bool) -> (Plane, Tokens)?
   (Plane(dip, nearer), rest.rest())
 }
 
-pub spec fn plane_at(input: Tokens, right_hand: Bool) -> (Plane, Tokens)? {
+pub spec fn plane_at(
+  input: Tokens,
+  right_hand: Bool,
+  declination: Declination?,
+) -> (Plane, Tokens)? {
   if is_flat(input.current) { return (Plane(0, 0), input.rest()) }
   if right_hand and is_either_way(input) { return none }
-  if is_dip_first(input) { dip_first_at(input) } else { strike_first_at(input, right_hand) }
+  if is_dip_first(input) {
+    dip_first_at(input, declination)
+  } else {
+    strike_first_at(input, right_hand)
+  }
 }
 
 // The flag that's owed if a strike is written here with letters that run along it.
@@ -147,7 +172,12 @@ pub spec fn rake_at(input: Tokens, plane: Plane, right_hand: Bool) -> (Degrees, 
 }
 
 // `plane` is the one that a rake here would be measured in.
-pub spec fn lineation_at(input: Tokens, plane: Plane?, right_hand: Bool) -> (Noted, Tokens)? {
+pub spec fn lineation_at(
+  input: Tokens,
+  plane: Plane?,
+  right_hand: Bool,
+  declination: Declination?,
+) -> (Noted, Tokens)? {
   claim if result is some((_, rest)) { rest.left() < input.left() }
 
   if is_rake(input.current) {
@@ -158,44 +188,63 @@ pub spec fn lineation_at(input: Tokens, plane: Plane?, right_hand: Bool) -> (Not
   }
 
   if not input.current.spells("L") { return none }
-  (trend, plunge, rest) = try pair_at(input.rest())
-  (Noted { lineation: Lineation(trend, plunge), column: input.current.column }, rest)
+  (trend, rest) = try direction_at(input.rest(), declination)
+  slope = past_separator(rest)
+  plunge = try slope_of(slope.current)
+  (Noted { lineation: Lineation(trend, plunge), column: input.current.column }, slope.rest())
 }
 
 // All the lineations from here to the end, or none if there's anything else among them.
-pub spec fn lineations_from(input: Tokens, plane: Plane?, right_hand: Bool) -> [Noted]? {
+pub spec fn lineations_from(
+  input: Tokens,
+  plane: Plane?,
+  right_hand: Bool,
+  declination: Declination?,
+) -> [Noted]? {
   decreases input.left()
 
   if input.current.kind is :end { return [] }
   start = if input.current.spells(",") { input.rest() } else { input }
-  (noted, rest) = try lineation_at(start, plane, right_hand)
-  [noted] + try lineations_from(rest, plane, right_hand)
+  (noted, rest) = try lineation_at(start, plane, right_hand, declination)
+  [noted] + try lineations_from(rest, plane, right_hand, declination)
 }
 
-pub spec fn entry_of(input: Tokens, right_hand: Bool, above: Plane?) -> (Plane?, [Noted])? {
-  if is_lineation(input.current) { return (none, try lineations_from(input, above, right_hand)) }
-  (plane, rest) = try plane_at(input, right_hand)
-  (some(plane), try lineations_from(rest, plane, right_hand))
+pub spec fn entry_of(
+  input: Tokens,
+  right_hand: Bool,
+  above: Plane?,
+  declination: Declination?,
+) -> (Plane?, [Noted])? {
+  if is_lineation(input.current) {
+    return (none, try lineations_from(input, above, right_hand, declination))
+  }
+
+  (plane, rest) = try plane_at(input, right_hand, declination)
+  (some(plane), try lineations_from(rest, plane, right_hand, declination))
 }
 
 // An entry that's read both with and without the right-hand rule means the same in both.
-pub proof fn rule_changes_no_meaning(input: Tokens, above: Plane?) {
-  claim if entry_of(input, false, above) is some(plain)
-      and entry_of(input, true, above) is some(ruled) {
+pub proof fn rule_changes_no_meaning(input: Tokens, above: Plane?, declination: Declination?) {
+  claim if entry_of(input, false, above, declination) is some(plain)
+      and entry_of(input, true, above, declination) is some(ruled) {
     plain == ruled
   }
 
   // The lineations either continue the plane above, or follow the entry's own.
-  rule_changes_no_lineation(input, above)
-  if plane_at(input, false) is some((plane, rest)) { rule_changes_no_lineation(rest, plane) }
+  rule_changes_no_lineation(input, above, declination)
+  if plane_at(input, false, declination) is some((plane, rest)) {
+    rule_changes_no_lineation(rest, plane, declination)
+  }
 }
 
-proof fn rule_changes_no_lineation(input: Tokens, plane: Plane?) {
+proof fn rule_changes_no_lineation(input: Tokens, plane: Plane?, declination: Declination?) {
   decreases input.left()
-  claim if lineations_from(input, plane, false) is some(plain) {
-    lineations_from(input, plane, true) == plain
+  claim if lineations_from(input, plane, false, declination) is some(plain) {
+    lineations_from(input, plane, true, declination) == plain
   }
 
   start = if input.current.spells(",") { input.rest() } else { input }
-  if lineation_at(start, plane, false) is some((_, rest)) { rule_changes_no_lineation(rest, plane) }
+  if lineation_at(start, plane, false, declination) is some((_, rest)) {
+    rule_changes_no_lineation(rest, plane, declination)
+  }
 }

@@ -1,13 +1,16 @@
 // The grammar of a measurement. Each function fails with a Flag at the first mistake that it meets.
 //
 //   entry     = (plane | lineation) {[","] lineation}
-//   plane     = "flat" | "horizontal" | dip "/" bearing | bearing ["/" | ","] dip [compass point]
-//   lineation = "L" bearing ["/" | ","] plunge | ("R" | "rake" | "pitch") number [compass point]
+//   plane     = "flat" | "horizontal" | dip "/" direction | bearing ["/" | ","] dip [compass point]
+//   lineation = "L" direction ["/" | ","] plunge | ("R" | "rake" | "pitch") number [compass point]
+//   direction = bearing | number "T"
 //   bearing   = number | ("N" | "S") number ("E" | "W")
 //
 // Before a slash, one or two digits are a dip, and three are a strike. `right_hand` is whether the
 // user declared the right-hand rule. Then it takes three digits on one side to say which is which.
+// A T is only read if there's a `declination`, and every bearing that's returned is magnetic.
 import ./angles { Acute, Bearing, CompassPoint, Degrees, Pole, Side }
+import ./declinations { Declination }
 import ./entries { Entry, Noted }
 import ./flags { Flag, Problem, Quantity, Wanted }
 import ./grammar
@@ -112,6 +115,25 @@ fn read_bearing(edit input: Tokens) -> Bearing {
   angles.turn(0, angle)
 }
 
+// Reads a downhill bearing or a lineation's. One that an earlier run marked as true is turned back,
+// so that it isn't corrected twice, and can be checked beside bearings and letters that aren't.
+fn read_direction(edit input: Tokens, declination: Declination?) -> Bearing {
+  claim never fails Flag { problem: :along_strike(_, _), .. }
+  claim match grammar.direction_at(old input, declination) {
+    some((bearing, rest)) => succeeds and result == bearing and identical(input, rest)
+    none => fails
+  }
+
+  is_azimuth = input.current.kind is :number
+  end = input.column
+  bearing = read_bearing(edit input)
+  if declination is some(known) and is_azimuth and input.current.column == end and input.eat("T") {
+    return known.to_magnetic(bearing)
+  }
+
+  bearing
+}
+
 pub fn skip_separator(edit input: Tokens) { _ = input.eat("/") or input.eat(",") }
 
 // Reads any compass letters after an angle. Another word there can only start a lineation.
@@ -129,8 +151,8 @@ fn read_letters(edit input: Tokens) -> CompassPoint? {
   point
 }
 
-fn read_dip_and_bearing(edit input: Tokens) -> Plane {
-  claim match grammar.dip_first_at(old input) {
+fn read_dip_and_bearing(edit input: Tokens, declination: Declination?) -> Plane {
+  claim match grammar.dip_first_at(old input, declination) {
     some((plane, rest)) => succeeds and result == plane and identical(input, rest)
     none => fails
   }
@@ -139,7 +161,7 @@ fn read_dip_and_bearing(edit input: Tokens) -> Plane {
 
   dip = read_acute(edit input, :dip)
   skip_separator(edit input)
-  direction = read_bearing(edit input)
+  direction = read_direction(edit input, declination)
   if compass_point(input.current) is not none { fail flag(input.current, :letters_after_bearing) }
   Plane(dip, direction)
 }
@@ -174,8 +196,8 @@ fn read_strike_and_dip(edit input: Tokens, right_hand: Bool) -> Plane {
   }
 }
 
-fn read_plane(edit input: Tokens, right_hand: Bool) -> Plane {
-  claim match grammar.plane_at(old input, right_hand) {
+fn read_plane(edit input: Tokens, right_hand: Bool, declination: Declination?) -> Plane {
+  claim match grammar.plane_at(old input, right_hand, declination) {
     some((plane, rest)) => succeeds and result == plane and identical(input, rest)
     none => fails
   }
@@ -195,7 +217,7 @@ fn read_plane(edit input: Tokens, right_hand: Bool) -> Plane {
       fail flag(input.current, :dip_or_strike)
     }
 
-    return read_dip_and_bearing(edit input)
+    return read_dip_and_bearing(edit input, declination)
   }
 
   read_strike_and_dip(edit input, right_hand)
@@ -228,10 +250,15 @@ fn read_rake(edit input: Tokens, surface: Plane?, right_hand: Bool) -> Lineation
   rakes.lineation(plane, rake)
 }
 
-fn read_lineation(edit input: Tokens, plane: Plane?, right_hand: Bool) -> Noted {
+fn read_lineation(
+  edit input: Tokens,
+  plane: Plane?,
+  right_hand: Bool,
+  declination: Declination?,
+) -> Noted {
   claim if succeeds { input.left() < (old input).left() }
   claim never fails Flag { problem: :along_strike(_, _), .. }
-  claim match grammar.lineation_at(old input, plane, right_hand) {
+  claim match grammar.lineation_at(old input, plane, right_hand, declination) {
     some((noted, rest)) => succeeds and result == noted and identical(input, rest)
     none => fails
   }
@@ -242,16 +269,22 @@ fn read_lineation(edit input: Tokens, plane: Plane?, right_hand: Bool) -> Noted 
   }
 
   if not input.eat("L") { fail unexpected(input.current, :lineation) }
-  trend = read_bearing(edit input)
+  trend = read_direction(edit input, declination)
   skip_separator(edit input)
   Noted { lineation: Lineation(trend, read_acute(edit input, :plunge)), column }
 }
 
 // `column` is where the text starts in its line. `above` is the plane that the text continues if it
 // has none of its own.
-pub fn parse(text: Str, column: Size = 1, right_hand: Bool = false, above: Plane? = none) -> Entry {
+pub fn parse(
+  text: Str,
+  column: Size = 1,
+  right_hand: Bool = false,
+  above: Plane? = none,
+  declination: Declination? = none,
+) -> Entry {
   // It accepts just what the grammar does, with the very angles that were written.
-  claim match grammar.entry_of(Tokens(text, column), right_hand, above) {
+  claim match grammar.entry_of(Tokens(text, column), right_hand, above, declination) {
     some((plane, lineations)) =>
       succeeds and result.plane == plane and result.lineations == lineations
     none => fails
@@ -267,21 +300,21 @@ pub fn parse(text: Str, column: Size = 1, right_hand: Bool = false, above: Plane
   plane: Plane? = if starts_lineation(input.current) {
     none
   } else {
-    read_plane(edit input, right_hand)
+    read_plane(edit input, right_hand, declination)
   }
 
   var entry = Entry { plane, lineations: [] }
   surface = plane else above
-  spec all = grammar.lineations_from(input, surface, right_hand)
+  spec all = grammar.lineations_from(input, surface, right_hand, declination)
   while input.eat(",") or starts_lineation(input.current) {
     decreases input.left()
     invariant entry.plane == plane
-    invariant match grammar.lineations_from(input, surface, right_hand) {
+    invariant match grammar.lineations_from(input, surface, right_hand, declination) {
       some(rest) => all == some(entry.lineations + rest)
       none => all is none
     }
 
-    entry.lineations.push(read_lineation(edit input, surface, right_hand))
+    entry.lineations.push(read_lineation(edit input, surface, right_hand, declination))
   }
 
   if input.current.kind is not :end { fail unexpected(input.current, :end) }

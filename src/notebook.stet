@@ -80,13 +80,25 @@ fn convert(
   }
 
   claim if is_parsed
-      and notation.parse(written, column + name.char_count(), right_hand, in_reach) fails flag {
+      and notation.parse(
+        written,
+        column + name.char_count(),
+        right_hand,
+        in_reach,
+        declination,
+      ) fails flag {
     fails flag
   }
 
   // An entry is written out between its label and its comment, with a flag for each miss.
   claim if is_parsed
-      and notation.parse(written, column + name.char_count(), right_hand, in_reach) returns parsed {
+      and notation.parse(
+        written,
+        column + name.char_count(),
+        right_hand,
+        in_reach,
+        declination,
+      ) returns parsed {
     verdict = reach.check(parsed, name, above, tolerance)
     succeeds
       and result.text == with_shorthand(line, parsed.written(declination))
@@ -114,7 +126,13 @@ fn convert(
   // A label that passed as a name on its plane's line is still one below it.
   continued = reach.continued(label, above)
   if continued is none { labels.check(label, column, shorthand) }
-  entry = notation.parse(shorthand, column + label.char_count(), right_hand, continued?.plane)
+  entry = notation.parse(
+    shorthand,
+    column + label.char_count(),
+    right_hand,
+    continued?.plane,
+    declination,
+  )
   var text = entry.written(declination)
   if not label.is_empty() { text = "{label} {text}" }
   if comment is some(remark) { text.add("  #{remark}") }

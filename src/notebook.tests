@@ -228,6 +228,39 @@ test "labels, comments and lines that can't be read aren't corrected" {
   expect corrected("45/120 L 120 45 R 30", 12) == "! 45/120 L 120 45 R 30 @17"
 }
 
+test "a bearing with a T isn't corrected again, whatever the declination" {
+  line = each("45/132T L 132T 45", "90/007T L 097T 00 L 000 90", "00/000 L 179.99T 00")
+  expect corrected(line, each(12, 0, -3.5, 180)) == line
+  expect corrected("45/132°t, L 132.00T/45", 12) == "45/132T L 132T 45"
+}
+
+test "true bearings can be mixed with compass bearings and letters" {
+  expect corrected(each("45/132T L 120 45", "45/120 L 132T 45"), 12) == "45/132T L 132T 45"
+  expect corrected("45/120 L 120T 45", 90) == "! 45/210T L 120T 45 @8"
+  expect corrected("45/170T R 30N", 20) == "45/170T L 102.21T 20.7"
+  expect corrected("45/120T R 30E", 20) == "! 45/120T R 30E @13"
+}
+
+test "a T is only read where the output has one" {
+  (line, column) = each(
+    ("45/132 T", 8),
+    ("L 132 T 45", 7),
+    ("45/S48ET", 7),
+    ("45/S48E T", 9),
+    ("042T 45SE", 4),
+    ("45/132TT", 7),
+    ("L 132 45T", 9),
+    ("45/120 R 90T", 12),
+    ("45/360.01T", 4),
+  )
+  expect corrected(line, 12) == "! {line} @{column}"
+}
+
+test "a T isn't read without a declination" {
+  expect outcome("45/132T") == "! 45/132T @7"
+  expect outcome("45/120 L 132T 45") == "! 45/120 L 132T 45 @13"
+}
+
 // Pieces of lines, since random bytes hardly ever parse.
 table Piece    | text: Str {
   plane        | "N30E 45SE"
@@ -235,6 +268,7 @@ table Piece    | text: Str {
   vertical     | "210/90"
   in_plane     | " L 030 0"
   out_of_plane | ", L N60W 10°"
+  marked_true  | " L 132T 45"
   label        | "é1:"
   comment      | "# x"
   station      | "#2:"
@@ -246,10 +280,14 @@ table Piece    | text: Str {
   wide_space   | "\u{a0}"
 }
 
-test "a second run changes nothing, and flags the same problems" (pieces: List<Piece>) {
+test "a second run changes nothing, and flags the same problems" (
+  pieces: List<Piece>,
+  drawn: Declination,
+) {
+  declination = each<Declination?>(none, drawn)
   for size in 0..=min(pieces.size, 6) {
-    first = rewrite(pieces[..size].map(piece => piece.text).join(""), 5)
-    second = rewrite(first.text, 5)
+    first = rewrite(pieces[..size].map(piece => piece.text).join(""), 5, declination: declination)
+    second = rewrite(first.text, 5, declination: declination)
     expect second.text == first.text and second.effect == first.effect
     expect second.flags.map(flag => flag.problem) == first.flags.map(flag => flag.problem)
   }

@@ -1,5 +1,6 @@
 // Splits shorthand into numbers, words and symbols, and keeps track of their columns.
 // Spaces only matter between two numbers or two words, so N30E and N 30 E give the same tokens.
+// Their columns show whether two tokens touch.
 import scan
 
 pub const number_chars = ascii_set("0123456789.")
@@ -23,7 +24,7 @@ pub data Token { kind: Kind, text: Str, column: Int }
 pub fn Token.spells(self, text: Str) -> Bool { @text.equals_no_case_ascii(text) }
 
 // `column` is where the scanner stands, just after the current token.
-pub type Tokens { scanner: scan.Scanner, column: Int, pub readonly current: Token }
+pub type Tokens { scanner: scan.Scanner, pub readonly column: Int, pub readonly current: Token }
   // So counting columns can't overflow.
   claim @column + @scanner.remaining() <= 1 << 57
   claim if @current.kind is :end { @current.text.is_empty() }
