@@ -1,10 +1,11 @@
-// outcrop [--tolerance DEGREES] [--right-hand] [FILE]
+// outcrop [--tolerance DEGREES] [--right-hand] [--declination DEGREES] [FILE]
 //
 // Writes the converted notes to standard output, a line at a time, and the flags to standard error.
 import cli
 import io
 import printf
 import ./angles { Acute }
+import ./declinations { Declination }
 import ./flags { Flag }
 import ./notebook
 import ./reach { PlaneAbove }
@@ -14,9 +15,13 @@ data Options {
   file: cli.FileOrDash?,  // the notes, or else standard input
   tolerance: Acute = 5,   // how far a lineation may leave its plane
   right_hand: Bool,       // a plane dips toward its strike plus 90°, as 030/45 does toward 120
+  // correct bearings to true north: 12E adds 12°, and 3.5W takes 3.5° off
+  declination: Declination?,
 }
 
-Options is cli.Cli { file as "FILE", tolerance as "-t --tolerance DEGREES" }
+Options is cli.Cli {
+  file as "FILE", tolerance as "-t --tolerance DEGREES", declination as "--declination DEGREES"
+}
 
 data Tally { lines: Int = 0, flagged: Int = 0, unchecked: Int = 0 }
 
@@ -95,7 +100,8 @@ fn convert_lines(options: Options, add: fn([u8]) fails io.Error) -> Tally {
     }
 
     tally.lines += 1
-    rewritten = notebook.rewrite(line, options.tolerance, above, options.right_hand)
+    rewritten =
+      notebook.rewrite(line, options.tolerance, above, options.right_hand, options.declination)
 
     // A second run drops a byte-order mark from the start, and that mustn't be part of a label.
     if tally.lines == 1 and rewritten.text.starts_with(byte_order_mark) { add(byte_order_mark) }
@@ -128,10 +134,12 @@ fn main() -> u8 {
     or (io.Reader.each_line returned _ and io.with_stdout returned _)
 
   // Every line is held to the tolerance that the user gave, and to the right-hand rule just if
-  // they declared it.
-  claim before notebook.rewrite(_, tolerance, _, right_hand, _) {
+  // they declared it. It's corrected by just the declination that they gave, if any.
+  claim before notebook.rewrite(_, tolerance, _, right_hand, declination) {
     any cli.read<Options>(_, _, _, _, _) returned given {
-      tolerance == given.tolerance and right_hand == given.right_hand
+      tolerance == given.tolerance
+        and right_hand == given.right_hand
+        and declination == given.declination
     }
   }
 
