@@ -390,7 +390,9 @@ type Lines = List<Line> where it.size <= 8
 test "a drawn notebook gives just the lines, flags and exit code that it should" (
   lines: Lines,
   tolerance: Acute,
+  declination: Declination,
 ) with scenarios {
+  east = each<Int?>(none, declination.east.units)
   allowed = shortest(tolerance.units, 1)
   var notes = "", stdout = "", stderr = "", flagged = 0
   for index, line in lines {
@@ -404,7 +406,7 @@ test "a drawn notebook gives just the lines, flags and exit code that it should"
           flagged += 1
         }
 
-        stdout.add(sample.converted())
+        stdout.add(sample.converted(east))
         for miss in misses {
           stderr.add(
             "notes:{index + 1}:{miss.column}: this lineation leaves its plane by "
@@ -428,8 +430,9 @@ test "a drawn notebook gives just the lines, flags and exit code that it should"
     stderr.add("outcrop: {flagged} line{if flagged > 1 { "s" } else { "" }} flagged\n")
   }
 
+  option = if east is none { "" } else { "--declination {declination}" }
   with_notes(notes, () => {
-    expect run_command("-t {allowed} notes")
+    expect run_twice("-t {allowed} {option}")
       == CommandResult { exit_code: if flagged > 0 { 1 } else { 0 }, stdout, stderr }
   })
 }
@@ -599,6 +602,25 @@ test "a drawn fault notebook survives a second run, and means the same with eith
     for index, note in drawn {
       both = outputs.map(output => output.lines()[index].trim_prefix("! "))
       expect both[0] == both[1] or both.has(note.text)
+    }
+  })
+}
+
+test "a declination changes no flag or message in a drawn fault notebook" (
+  drawn: FaultNotes,
+  declination: Declination,
+  is_strict: Bool,
+) with scenarios {
+  with_notes(drawn.map(note => "{note.text}\n").join(""), () => {
+    for rule in ["", "--right-hand"] {
+      options = "-t {if is_strict { 0 } else { 5 }} {rule}"
+      plain = run_command("{options} notes")
+      corrected = run_twice("{options} --declination {declination}")
+      expect corrected.stderr == plain.stderr and corrected.exit_code == plain.exit_code
+
+      // Rakes are rounded in the plain output, so this shows that nothing more is.
+      expect run_command("{options} --declination {declination}", input: plain.stdout).stdout
+        == corrected.stdout
     }
   })
 }

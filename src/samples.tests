@@ -118,15 +118,19 @@ pub fn Sample.line(self) -> Text { @before(0) + @after(0) }
 
 pub fn Sample.column(self, index: Int) -> Int { @before(index).char_count() + 1 }
 
-// The sample in the output convention, with no mark.
-pub fn Sample.converted(self) -> Text {
-  direction = @direction.units
-  downhill = if @dip == 0 { 0 } else if @dip == 90 { direction % 18_000 } else { direction }
+// The sample in the output convention, with no mark. `east` is the declination, if there's one.
+pub fn Sample.converted(self, east: Int? = none) -> Text {
+  direction = (@direction.units + (east else 0)).floor_mod(36_000)
+  north = if east is none { "" } else { "T" }
+  one_way = shortest(direction, 3) + north
+  either_way = shortest(direction % 18_000, 3) + north
+
+  downhill = if @dip == 0 { "000" } else if @dip == 90 { either_way } else { one_way }
   var text = if @label is some(label) { "{label.text} " } else { "" }
-  text.add("{shortest(@dip.units, 2)}/{shortest(downhill, 3)}")
+  text.add("{shortest(@dip.units, 2)}/{downhill}")
   for plunge in @plunges {
-    trend = if plunge == 90 { 0 } else if plunge == 0 { direction % 18_000 } else { direction }
-    text.add(" L {shortest(trend, 3)} {shortest(plunge.units, 2)}")
+    trend = if plunge == 90 { "000" } else if plunge == 0 { either_way } else { one_way }
+    text.add(" L {trend} {shortest(plunge.units, 2)}")
   }
 
   if @has_comment { text.add("  # né: 030 45NE") }

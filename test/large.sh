@@ -54,3 +54,15 @@ expect_run 0 ''
 { printf '030/45'; repeat 200000 ' R 30'; echo; } > in
 { printf '45/120'; repeat 200000 ' L 052.21 20.7'; echo; } > expected
 expect_run 0 ''
+
+# A million lines are corrected, and a second run leaves them alone.
+options='--declination 12E'
+repeat 500000 'Stop 1: N30E 45SE L S60E 45 # wet\nR 30NE\n' > in
+repeat 500000 'Stop 1: 45/132T L 132T 45  # wet\nL 064.21T 20.7\n' > expected
+expect_run 0 ''
+cp expected in
+expect_run 0 ''
+
+{ printf '45/120'; repeat 200000 ' L 120 45 L 132T 45'; echo; } > in
+{ printf '45/132T'; repeat 400000 ' L 132T 45'; echo; } > expected
+expect_run 0 ''
