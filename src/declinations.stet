@@ -8,6 +8,13 @@ pub type Offset = Degrees where -180 <= it <= 180
 // `east` is how far magnetic north lies east of true north, so it's negative for 3.5W.
 pub data Declination { east: Offset }
 
+// Whether a bearing is exactly this far clockwise from a magnetic one, going around north if need
+// be.
+pub spec fn Declination.turns(self, magnetic: Bearing, bearing: Degrees) -> Bool {
+  gained = bearing - magnetic
+  gained == @east or gained == @east - 360 or gained == @east + 360
+}
+
 pub fn Declination.to_true(self, magnetic: Bearing) -> Bearing { angles.turn(magnetic, @east) }
 
 pub fn Declination.to_magnetic(self, bearing: Bearing) -> Bearing { angles.turn(bearing, -@east) }

@@ -32,12 +32,30 @@ pub Lineation is Shown {
 
 // The same line, with its bearing from true north.
 pub fn Lineation.corrected(self, declination: Declination) -> Lineation {
+  claim result.plunge == @plunge
+  claim if @plunge < 90 {
+    declination.turns(@trend, result.trend)
+      or (@plunge == 0 and declination.turns(@trend, result.trend + 180))
+  }
+
   Lineation(declination.to_true(@trend), @plunge)
 }
 
 // With a declination, the bearing is corrected and marked, as in L 132T 45. A vertical line has
 // none.
 pub fn Lineation.written(self, declination: Declination?) -> Text {
+  claim if declination is some(known) and @plunge < 90 {
+    result.starts_with("L ")
+      and result.bytes[2..].cut(' ') is (trend, some(plunge))
+      and trend.ends_with("T")
+      and reads_as(trend[..trend.size - 1], @corrected(known).trend, 3)
+      and reads_as(plunge, @plunge, 2)
+  } else {
+    result == @text()
+  }
+
+  claim not result.has('\n')
+
   if declination is some(known) and @plunge < 90 {
     "L {angles.written(@corrected(known).trend, 3)}T {angles.written(@plunge, 2)}"
   } else {
@@ -72,4 +90,9 @@ pub fn Lineation.miss(self, plane: Plane) -> Acute {
 pub proof fn level_and_vertical_agree(a: Bearing, b: Bearing) {
   claim Lineation(a, 90) == Lineation(b, 90)
   claim if apart(a, b) == 180 { Lineation(a, 0) == Lineation(b, 0) }
+}
+
+// A corrected bearing that's turned back, as a second run does, gives the line that was measured.
+pub proof fn correction_is_undone(line: Lineation, declination: Declination) {
+  claim Lineation(declination.to_magnetic(line.corrected(declination).trend), line.plunge) == line
 }

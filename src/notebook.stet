@@ -165,18 +165,12 @@ pub fn rewrite(
   // A line that can't be read is kept as it was. It may have held a plane, so it ends the reach of
   // the one above. Nothing but the mark is added to any line.
   spec note = note_of(line)
-  claim if convert(note, margin(line) + 1, tolerance, above, right_hand, declination) fails flag {
+  spec column = margin(line) + 1
+  claim if convert(note, column, tolerance, above, right_hand, declination) fails flag {
     result.flags == [flag] and result.text == "! " + note and result.effect is :ends
   }
 
-  claim if convert(
-    note,
-    margin(line) + 1,
-    tolerance,
-    above,
-    right_hand,
-    declination,
-  ) returns plain {
+  claim if convert(note, column, tolerance, above, right_hand, declination) returns plain {
     result.flags == plain.flags
       and result.unchecked == plain.unchecked
       and result.effect == plain.effect
@@ -186,6 +180,7 @@ pub fn rewrite(
   trimmed = line.trim_end()
   start = trimmed.skip(0, mark_chars)
   unmarked = trimmed[start..]
+  prove unmarked == note and start + 1 == column
   converted = convert(unmarked, start + 1, tolerance, above, right_hand, declination) catch flag {
     Rewritten { text: unmarked, flags: [flag], effect: :ends }
   }

@@ -109,11 +109,28 @@ pub Plane is Shown {
 
 // The same surface, with its downhill bearing from true north.
 pub fn Plane.corrected(self, declination: Declination) -> Plane {
+  claim result.dip == @dip
+  claim if @dip > 0 {
+    declination.turns(@direction, result.direction)
+      or (@dip == 90 and declination.turns(@direction, result.direction + 180))
+  }
+
   Plane(@dip, declination.to_true(@direction))
 }
 
 // With a declination, the bearing is corrected and marked, as in 45/132T. A flat plane has none.
 pub fn Plane.written(self, declination: Declination?) -> Text {
+  claim if declination is some(known) and @dip > 0 {
+    result.ends_with("T")
+      and result.bytes[..result.size - 1].cut('/') is (dip, some(direction))
+      and reads_as(dip, @dip, 2)
+      and reads_as(direction, @corrected(known).direction, 3)
+  } else {
+    result == @text()
+  }
+
+  claim not result.has('\n')
+
   if declination is some(known) and @dip > 0 { "{@corrected(known)}T" } else { @text() }
 }
 
@@ -135,4 +152,9 @@ pub proof fn notations_agree(
 pub proof fn flat_and_vertical_agree(a: Bearing, b: Bearing) {
   claim Plane(0, a) == Plane(0, b)
   claim if apart(a, b) == 180 { Plane(90, a) == Plane(90, b) }
+}
+
+// A corrected bearing that's turned back, as a second run does, gives the plane that was measured.
+pub proof fn correction_is_undone(plane: Plane, declination: Declination) {
+  claim Plane(plane.dip, declination.to_magnetic(plane.corrected(declination).direction)) == plane
 }
