@@ -248,3 +248,104 @@ proof fn rule_changes_no_lineation(input: Tokens, plane: Plane?, declination: De
     rule_changes_no_lineation(rest, plane, declination)
   }
 }
+
+// Whether any number from here to the end is marked as true.
+pub spec fn has_true_bearing(input: Tokens) -> Bool {
+  decreases input.left()
+
+  input.current.kind is not :end and (is_marked_true(input) or has_true_bearing(input.rest()))
+}
+
+// An entry that's read without a declination means the same with one. One that isn't read without
+// isn't read with it either, unless it has a T.
+pub proof fn declination_changes_no_meaning(
+  input: Tokens,
+  right_hand: Bool,
+  above: Plane?,
+  declination: Declination,
+) {
+  spec plain = entry_of(input, right_hand, above, none)
+  claim if plain is not none or not has_true_bearing(input) {
+    entry_of(input, right_hand, above, declination) == plain
+  }
+
+  declination_changes_no_plane(input, right_hand, declination)
+  declination_changes_no_lineation(input, above, right_hand, declination)
+  if plane_at(input, right_hand, none) is some((plane, rest)) {
+    declination_changes_no_lineation(rest, plane, right_hand, declination)
+  }
+}
+
+proof fn declination_changes_no_lineation(
+  input: Tokens,
+  plane: Plane?,
+  right_hand: Bool,
+  declination: Declination,
+) {
+  decreases input.left()
+
+  spec plain = lineations_from(input, plane, right_hand, none)
+  claim if plain is not none or not has_true_bearing(input) {
+    lineations_from(input, plane, right_hand, declination) == plain
+  }
+
+  start = if input.current.spells(",") { input.rest() } else { input }
+  mark_stays_ahead(input)
+  declination_changes_no_next_lineation(start, plane, right_hand, declination)
+  if lineation_at(start, plane, right_hand, none) is some((_, rest)) {
+    declination_changes_no_lineation(rest, plane, right_hand, declination)
+  }
+}
+
+proof fn declination_changes_no_plane(input: Tokens, right_hand: Bool, declination: Declination) {
+  spec plain = plane_at(input, right_hand, none)
+  claim if not has_true_bearing(input)
+      or (plain is some((_, rest)) and not rest.current.spells("T")) {
+    identical(plane_at(input, right_hand, declination), plain)
+  }
+
+  claim if plain is some((_, rest)) and has_true_bearing(rest) { has_true_bearing(input) }
+
+  mark_stays_ahead(input)
+  mark_stays_ahead(input.rest())
+  mark_stays_ahead(past_separator(input.rest()))
+  if bearing_at(input) is some((_, rest)) {
+    mark_stays_ahead(rest)
+    mark_stays_ahead(past_separator(rest))
+    mark_stays_ahead(past_separator(rest).rest())
+  }
+}
+
+proof fn declination_changes_no_next_lineation(
+  input: Tokens,
+  plane: Plane?,
+  right_hand: Bool,
+  declination: Declination,
+) {
+  spec plain = lineation_at(input, plane, right_hand, none)
+  claim if plain is not none or not has_true_bearing(input) {
+    identical(lineation_at(input, plane, right_hand, declination), plain)
+  }
+
+  claim if plain is some((_, rest)) and has_true_bearing(rest) { has_true_bearing(input) }
+
+  mark_stays_ahead(input)
+  mark_stays_ahead(input.rest())
+  mark_stays_ahead(input.rest().rest())
+  if bearing_at(input.rest()) is some((_, rest)) {
+    mark_stays_ahead(rest)
+    mark_stays_ahead(past_separator(rest))
+  }
+}
+
+// A T that comes after the current token, or after a bearing here, is among these tokens too.
+proof fn mark_stays_ahead(input: Tokens) {
+  claim if is_marked_true(input) { has_true_bearing(input) }
+  claim if input.current.kind is not :end and has_true_bearing(input.rest()) {
+    has_true_bearing(input)
+  }
+
+  claim if bearing_at(input) is some((_, rest)) and has_true_bearing(rest) {
+    has_true_bearing(input)
+  }
+}

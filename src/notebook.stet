@@ -4,11 +4,13 @@
 import ./angles { Acute }
 import ./declinations { Declination }
 import ./flags { Flag }
+import ./grammar
 import ./labels
 import ./lineations
 import ./notation
 import ./rakes
 import ./reach { Effect, PlaneAbove }
+import ./tokens { Tokens }
 
 // `text` has no line ending. It's bytes, because a line that isn't UTF-8 is kept as it was.
 pub data Rewritten { text: List<u8>, flags: List<Flag> = [], unchecked: Size = 0, effect: Effect }
@@ -187,4 +189,49 @@ pub fn rewrite(
 
   if converted.flags.is_empty() { return converted }
   Rewritten { ..converted, text: concat([mark, converted.text]) }
+}
+
+// The tokens of a note's shorthand. `column` is where the note starts in its line.
+spec fn tokens_of(note: Str, column: Size) -> Tokens {
+  require note.size <= Size.max_items(), column + note.size <= 1 << 56
+
+  Tokens(shorthand_of(note).trim_end(), column + label_of(note).char_count())
+}
+
+// A declination never changes whether a line is flagged, its misses, or what it leaves in reach for
+// the lines below. The only exception is a line with a T, which can't be read without one.
+pub proof fn correcting_changes_no_verdict(
+  note: [u8],
+  column: Size,
+  tolerance: Acute,
+  above: PlaneAbove?,
+  right_hand: Bool,
+  declination: Declination,
+) {
+  require column + note.size <= 1 << 56
+  claim if convert(note, column, tolerance, above, right_hand, none) succeeds {
+    not (convert(note, column, tolerance, above, right_hand, declination) fails)
+  }
+
+  claim if convert(note, column, tolerance, above, right_hand, none) returns plain
+      and convert(note, column, tolerance, above, right_hand, declination) returns corrected {
+    corrected.flags == plain.flags
+      and corrected.unchecked == plain.unchecked
+      and corrected.effect == plain.effect
+  }
+
+  claim if convert(note, column, tolerance, above, right_hand, none) fails
+      and convert(note, column, tolerance, above, right_hand, declination) succeeds {
+    is_utf8(note) and grammar.has_true_bearing(tokens_of(note, column))
+  }
+
+  if is_utf8(note) {
+    in_reach = reach.continued(label_of(note), above)?.plane
+    grammar.declination_changes_no_meaning(
+      tokens_of(note, column),
+      right_hand,
+      in_reach,
+      declination,
+    )
+  }
 }
