@@ -290,7 +290,6 @@ proof fn declination_changes_no_lineation(
   }
 
   start = if input.current.spells(",") { input.rest() } else { input }
-  mark_stays_ahead(input)
   declination_changes_no_next_lineation(start, plane, right_hand, declination)
   if lineation_at(start, plane, right_hand, none) is some((_, rest)) {
     declination_changes_no_lineation(rest, plane, right_hand, declination)
