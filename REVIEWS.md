@@ -46,3 +46,48 @@ no message unless one is mentioned. The worst is first.
 
 The open question in NOTES.md does no silent harm: without `--declination`, `45/132T` is flagged and
 kept. But its message, which ends `but found "T"`, doesn't mention the option.
+
+## 2027-01-06, a second look at the same code (168a81b)
+**No bug found.** I left the geometry to the review above, and looked where it didn't.
+
+### What I tried
+- Typing at a terminal, non-blocking pipes, and input that comes a byte at a time. A writer, a named
+  pipe, or a reader of the output or the flags that stalls for two minutes. Nothing was lost.
+- Flags and output sent to one file, which stayed whole and in order. Standard error closed, full or
+  cut off by `head`. Ctrl-C, SIGTERM and SIGHUP, none of which looked like a success.
+- Every Unicode character at six places in a measurement, and in a label before a flag. Only spaces
+  and the grammar's own characters were read, and the flag's column never moved.
+- Numbers that would wrap around at 32 or 64 bits, odd tolerances, and file names that aren't UTF-8.
+- Headers, times, coordinates and sample names among the notes, two notebooks joined by `cat`, and
+  mending a flagged line and running it again.
+- Nine kinds of 50 MB line, each in under 1 s. 20 million lines took 24 s and 14 MB of memory.
+
+### For the owner to decide
+These go on from the seven above. They too follow the written rules, but could hurt a user. Each ends
+in an exit code of 0 and no message. The worst is first.
+
+8. **Mending a plane in the output leaves its rake in the old plane.** `45/120 R 30NE L 120 52` gives
+   `! 45/120 L 052.21 20.7 L 120 52`. Mend the dip there to 52 and run it again, as README.md
+   suggests, and the line passes with `L 052.21 20.7`. The same mend in the original notes gives
+   `L 049.57 23.2`. On a gentle plane, the bearing can be far off: after `10/120 R 90 L 145 16` is
+   mended to `13/145`, it's out by 25°. Should the output keep the rake, or README.md say to mend
+   such planes in the original notes?
+9. **A note that isn't a measurement can become a plane, and take over the rakes below it.** In the
+   three lines `A1: 45/120`, `Date: 6/1` and `R 90`, the date becomes `06/001`, and the rake
+   `L 001 06` in place of `L 120 45`. `GPS: 47.61, 12.33 E` gives `GPS: 12.33/137.61`, and with
+   `--right-hand`, `GPS: 46.52, 7.98` gives `GPS: 07.98/136.52`. Flagging a short bearing after a
+   slash, as in 3, would only catch the date. Should a strike need three digits too?
+10. **A time or a station's number can stand in for a forgotten strike.** `10:30 45SE` gives
+    `10: 45/120`, and `12. 45SE` gives `45/102`. Three-digit strikes would catch these as well.
+11. **A compass reading that's typed in front of a `T` is never corrected.** At `12E`,
+    `45/120 L 210 45` gives `! 45/132T L 222T 45`. If the notebook really says 120, and that's typed
+    over the 222, the line passes as `L 120T 45`, where `L 132T 45` is right. It's the reverse of 6.
+    Should README.md say to remove the `T` when retyping a reading?
+12. **`outcrop notes > notes` empties the notes, and reports success.** The shell does the damage
+    before the program starts, but mending and rerunning invites it. Should the program say so when
+    its input is its output, or offer a safe way to rewrite a file?
+13. **A writer's own `!` is removed.** `! 45/120  # compass near car` loses its mark, as a mended
+    line does. Should a run count the marks that it took off?
+14. **Only LF ends a line.** A file whose lines end in U+2028 or U+0085, and which starts with a
+    comment, is all one comment, so `N30E 45NE` in it isn't flagged. With bare CRs, it would be.
+    Should those two characters be flagged as a CR is?
