@@ -152,6 +152,31 @@ test "the right-hand rule doesn't overrule letters, or settle what could go eith
   })
 }
 
+test "a date isn't taken for a plane, and no rake is measured in it" with scenarios {
+  with_notes(
+    "A1: 45/120\nDate: 6/1\nR 90\n30/45\n45/12.5 L 012 45\n0/0\n1/6 #2: N30E 45NE\n",
+    () => {
+      result = run_command("notes")
+      expect result.stdout
+        == "A1: 45/120\n! Date: 6/1\n! R 90\n! 30/45\n! 45/12.5 L 012 45\n! 0/0\n"
+          + "! 1/6 #2: N30E 45NE\n"
+      expect result.exit_code == 1 and places(result) == "2:7 3:1 4:1 5:1 6:1 7:1"
+    },
+  )
+}
+
+test "other short bearings are read, and a date can be quoted or in a comment" with scenarios {
+  notes =
+    "30/045\n030/45SE\n30 45SE\n5/N5E\n5/030 L 30 5\nL 30/5\n\"6/1\": 45/120\n# Date: 6/1\nR 90\n"
+  with_notes(notes, () => {
+    result = run_command("notes")
+    expect result.exit_code == 0
+    expect result.stdout
+      == "30/045\n45/120\n45/120\n05/005\n05/030 L 030 05\nL 030 05\n\"6/1\": 45/120\n"
+        + "# Date: 6/1\nL 120 45\n"
+  })
+}
+
 test "a rake needs no option, and comes out as a lineation" with scenarios {
   notes = """
     N30E 45SE R 30NE
