@@ -104,6 +104,13 @@ pub spec fn is_either_way(input: Tokens) -> Bool {
   is_dip_first(input) and is_short(input.rest().rest().current)
 }
 
+// Whether a token could only start a bearing, and not a dip, a day or a month.
+pub spec fn shows_bearing(token: Token) -> Bool {
+  token.spells("N")
+    or token.spells("S")
+    or (token.kind is :number and token.text.bytes.cut('.').0.size >= 3)
+}
+
 // As in 45/120.
 pub spec fn dip_first_at(input: Tokens, declination: Declination?) -> (Plane, Tokens)? {
   dip = try slope_of(input.current)

@@ -290,6 +290,12 @@ pub fn parse(
     none => fails
   }
 
+  // A date or a fraction never passes for a plane: one side of the slash is plainly a bearing.
+  spec start = Tokens(text, column)
+  claim if succeeds and start.current.kind is :number and start.peek().spells("/") {
+    grammar.shows_bearing(start.current) or grammar.shows_bearing(start.rest().peek())
+  }
+
   // A dip along the strike is flagged at its letters, whatever follows it, and nothing else is.
   claim match grammar.along_strike_at(Tokens(text, column)) {
     some(owed) => fails owed

@@ -407,3 +407,27 @@ test "a drawn entry that's followed by a colon is flagged where it starts" (draw
   expect rewrite("{before}{sample.after(0)}cleavage: 45/120", 90).flags
     == [Flag { column: before.char_count() + 1, problem: :measurement_in_label }]
 }
+
+type Short = Degrees where 0 <= it < 100
+
+test "two short numbers around a slash are flagged at the first, with any options" (
+  first: Short,
+  second: Short,
+  sample: Sample,
+  right_hand: Bool,
+  declination: Declination?,
+) {
+  above = PlaneAbove { plane: Plane(45, 120), label: sample.label?.text else "", line_number: 1 }
+  for digits in [1, 2] {
+    for slash in ["/", "°{sample.gap.text}/{sample.gap.text}"] {
+      pair = [first, second].map(number => samples.shortest(number.units, digits)).join(slash)
+      for ending in ["", "SE", "T", "/2027", " R 90", " L 120 45", " #2: N30E 45NE"] {
+        line = "{sample.before(0)}{pair}{ending}"
+        rewritten = rewrite(line, 90, above, right_hand, declination)
+        expect rewritten.flags.map(flag => flag.column) == [sample.column(0)]
+        expect rewritten.text == "! {line[sample.start.text.size..]}".bytes
+        expect rewritten.effect == :ends
+      }
+    }
+  }
+}
