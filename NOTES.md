@@ -31,6 +31,7 @@
 11. Every bearing that I measured comes out turned by exactly my declination, with nothing more
     rounded.
 12. Correcting a measurement never changes whether it's flagged, or the size of its miss.
+13. Two short numbers around a slash never come out as a plane, with any options.
 
 ## Other rules that a user would notice
 - A declination has only digits and a point before its letter, so `+12E`, `12°E`, `12 E` and
@@ -41,8 +42,8 @@
 - Columns start at 1 and count characters, so a tab or a `°` is one column.
 - A dip along the strike or against the right-hand rule is flagged at its letters, and a miss at the
   lineation's `L` or the rake's word.
-- With `--right-hand`, one or two digits on each side of a plane's slash are flagged at the first
-  number whatever their values and whatever follows, so `45/95`, `0/0` and `30/45SE` are too.
+- One or two digits on each side of a plane's slash are flagged at the first number whatever their
+  values and whatever follows, so `45/95`, `0/0`, `30/45SE` and `45/12T` are too.
 - The flag for a plane with no letters mentions `--right-hand` only if its strike is a number.
 - A rake is flagged at its word if it has no plane or a flat one, whatever follows. Otherwise a bad
   angle is flagged before letters that are wrong or missing. A negative one is flagged at its `-`.

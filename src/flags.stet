@@ -12,8 +12,8 @@ pub type Problem =
   | bearing_too_large
   | above_right_angle(Quantity)
   | three_digits(Quantity)
-  | no_side(is_azimuth: Bool)  // The right-hand rule is only for a strike that's a number.
-  | dip_or_strike
+  | no_side(is_azimuth: Bool)        // The right-hand rule is only for a strike that's a number.
+  | dip_or_strike(right_hand: Bool)  // Without the rule, a strike needs letters too.
   | against_right_hand(strike: Bearing, toward: CompassPoint)
   | letters_after_bearing
   | along_strike(strike: Bearing, toward: CompassPoint)
@@ -67,8 +67,9 @@ pub fn Problem.message(self) -> Text {
       } else {
         ""
       }
-    :dip_or_strike => "this could be strike/dip or dip/bearing. "
-      + "Give the strike or the bearing three digits, as in 030/45 or 30/045"
+    :dip_or_strike(right_hand) => "this could be strike/dip or dip/bearing. "
+      + "Give the strike or the bearing three digits, "
+      + if right_hand { "as in 030/45 or 30/045" } else { "as in 030/45SE or 30/045" }
     :against_right_hand(strike, toward) => "these letters contradict the right-hand rule, by which "
       + "this plane dips toward {written(angles.turn(strike, 90), 3)}, "
       + "not {toward.name.upper_ascii()}"

@@ -99,7 +99,7 @@ pub spec fn is_dip_first(input: Tokens) -> Bool {
   is_short(input.current) and input.rest().current.spells("/")
 }
 
-// As in 30/45, which the right-hand rule would read as a strike and a dip.
+// As in 30/45 or 6/1, which could be a strike and a dip, a dip and a bearing, or a date.
 pub spec fn is_either_way(input: Tokens) -> Bool {
   is_dip_first(input) and is_short(input.rest().rest().current)
 }
@@ -143,7 +143,7 @@ pub spec fn plane_at(
   declination: Declination?,
 ) -> (Plane, Tokens)? {
   if is_flat(input.current) { return (Plane(0, 0), input.rest()) }
-  if right_hand and is_either_way(input) { return none }
+  if is_either_way(input) { return none }
   if is_dip_first(input) {
     dip_first_at(input, declination)
   } else {

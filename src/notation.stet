@@ -6,8 +6,8 @@
 //   direction = bearing | number "T"
 //   bearing   = number | ("N" | "S") number ("E" | "W")
 //
-// Before a slash, one or two digits are a dip, and three are a strike. `right_hand` is whether the
-// user declared the right-hand rule. Then it takes three digits on one side to say which is which.
+// Before a slash, one or two digits are a dip, and three are a strike. A plane can't have just one
+// or two on both sides. `right_hand` is whether the user declared the right-hand rule.
 // A T is only read if there's a `declination`, and every bearing that's returned is magnetic.
 import ./angles { Acute, Bearing, CompassPoint, Degrees, Pole, Side }
 import ./declinations { Declination }
@@ -213,10 +213,7 @@ fn read_plane(edit input: Tokens, right_hand: Bool, declination: Declination?) -
   }
 
   if is_short_number(input.current) and input.peek().spells("/") {
-    if right_hand and is_short_number(input.rest().peek()) {
-      fail flag(input.current, :dip_or_strike)
-    }
-
+    if is_short_number(input.rest().peek()) { fail flag(input.current, :dip_or_strike(right_hand)) }
     return read_dip_and_bearing(edit input, declination)
   }
 

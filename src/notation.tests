@@ -14,7 +14,8 @@ test "the spec's plane, however it's written" {
 test "north has one spelling" {
   expect converted(each("N0E 20E", "N0W 20E", "S0E 20E", "000 20E", "360 20E", "180 20E"))
     == "20/090"
-  expect converted(each("N90E 20N", "S90W 20N", "270 20N", "20/0", "20/360", "20/N0W")) == "20/000"
+  expect converted(each("N90E 20N", "S90W 20N", "270 20N", "20/000", "20/360", "20/N0W"))
+    == "20/000"
   expect converted(each("N89.9E 20N", "269.9 20N", "20/359.9", "20/N.1W")) == "20/359.9"
 }
 
@@ -48,7 +49,7 @@ test "a lone letter within 22.5° of the strike is flagged, and so are longer on
 
 test "a form that could mean two planes isn't guessed at" {
   expect converted(each("030 45", "030/45", "120/45")).starts_with("7: which way does it dip?")
-  expect converted("30/80E").starts_with("6: dip/bearing takes no compass letters")
+  expect converted("30/080E").starts_with("7: dip/bearing takes no compass letters")
   expect converted("045/090") == "5: expected a dip, but three digits make this a bearing"
 }
 
@@ -69,9 +70,16 @@ test "letters that contradict the right-hand rule are flagged, unless the strike
   expect right_handed(each("N30E 45NW", "N30E/45W", "210 45NW")) == "45/300"
 }
 
-test "with the right-hand rule, a slash needs a bearing on one side" {
-  expect right_handed(each("30/45", "5 / 5", "30.25°/45.50", "45/95", "0/0", "30/45SE"))
-    .starts_with("1: this could be strike/dip or dip/bearing")
+test "a plane's slash needs a bearing on one side" {
+  good_numbers = ["30/45", "5 / 5", "30.25°/45.50", "45/95", "0/0", "20/0", "30/45SE", "30/80E"]
+  bad_numbers = ["45/.0010", "45/1.2.3", "45/."]
+  text = each(good_numbers[..] + bad_numbers)
+  reason = "this could be strike/dip or dip/bearing. Give the strike or the bearing three digits"
+  expect converted(text) == "1: {reason}, as in 030/45SE or 30/045"
+  expect right_handed(text) == "1: {reason}, as in 030/45 or 30/045"
+}
+
+test "with the right-hand rule, the bearing can be on either side" {
   expect right_handed(each("030/45", "45/120", "45/S60E", "30, 45")) == "45/120"
   expect right_handed("30/045 L 45/30") == "30/045 L 045 30"
 }
@@ -82,7 +90,7 @@ test "a number that's out of range isn't wrapped or rounded" {
   expect converted(each("030 90.01SE", "030 {huge}SE")) == "5: a dip can't be more than 90°"
   expect converted("91/120") == "1: a dip can't be more than 90°"
   expect converted("N91E 45S") == "2: the angle in a quadrant bearing can't be more than 90°"
-  expect converted(each("45/120.001", "45/.0010"))
+  expect converted(each("45/120.001", "45/000.0010"))
     == "4: an angle can have at most two decimal places"
 }
 
@@ -95,8 +103,8 @@ test "a mistake in the grammar says what was expected" {
   expect converted("N30 45SE") == `5: expected E or W, but found "45"`
   expect converted("N30E") == "5: expected a number, but the entry ends here"
   expect converted("030 -45SE") == `5: expected a number, but found "-"`
-  expect converted("45/1.2.3") == `4: expected a number, but found "1.2.3"`
-  expect converted("45/.") == `4: expected a number, but found "."`
+  expect converted("45/100.2.3") == `4: expected a number, but found "100.2.3"`
+  expect converted("030/.") == `5: expected a number, but found "."`
   expect converted("030 45ES") == `7: expected compass letters such as SE, but found "ES"`
   expect converted("45/120 7")
     == `8: expected a lineation such as L 120 45, or the end of the entry, but found "7"`
