@@ -177,6 +177,60 @@ test "other short bearings are read, and a date can be quoted or in a comment" w
   })
 }
 
+test "a station isn't taken for a comment, and no rake skips it for the one above" with scenarios {
+  notes = """
+    Flat #2: 45/120
+    #1: 45/120
+    #A2: 60/200
+    R 90
+    #1: 45/120
+    #2, bed #3: 60/200
+    R 90
+    #A3: Flat
+    N30E 45SE #photo: 12
+    """
+  stdout = """
+    ! Flat #2: 45/120
+    #1: 45/120
+    ! #A2: 60/200
+    ! R 90
+    #1: 45/120
+    ! #2, bed #3: 60/200
+    ! R 90
+    ! #A3: Flat
+    ! N30E 45SE #photo: 12
+
+    """
+  with_notes(notes, () => {
+    result = run_twice("")
+    expect result.stdout == stdout
+    expect result.exit_code == 1 and places(result) == "1:6 3:1 4:1 6:1 7:1 8:1 9:11"
+  })
+}
+
+test "a station can be quoted, and other comments still pass" with scenarios {
+  notes = """
+    "Flat #2": N30E 45SE
+    ! "#A2": 60/200
+    # A2: 45/120
+    ## Day 2: 14 March
+    #A2 was 45/120
+    R 90 #note: flatter here
+    N30E 45SE # see #2: 60/200
+    """
+  stdout = """
+    "Flat #2": 45/120
+    "#A2": 60/200
+    # A2: 45/120
+    ## Day 2: 14 March
+    #A2 was 45/120
+    L 200 60  #note: flatter here
+    45/120  # see #2: 60/200
+
+    """
+  with_notes(notes, () => { expect run_twice("") == CommandResult { stdout } })
+}
+
 test "a rake needs no option, and comes out as a lineation" with scenarios {
   notes = """
     N30E 45SE R 30NE
