@@ -230,6 +230,21 @@ pub spec fn entry_of(
   (some(plane), try lineations_from(rest, plane, right_hand, declination))
 }
 
+// Whether a plane or a lineation is written anywhere from here to the end.
+pub spec fn has_measurement(
+  input: Tokens,
+  plane: Plane?,
+  right_hand: Bool,
+  declination: Declination?,
+) -> Bool {
+  decreases input.left()
+
+  if input.current.kind is :end { return false }
+  plane_at(input, right_hand, declination) is not none
+    or lineation_at(input, plane, right_hand, declination) is not none
+    or has_measurement(input.rest(), plane, right_hand, declination)
+}
+
 // An entry that's read both with and without the right-hand rule means the same in both.
 pub proof fn rule_changes_no_meaning(input: Tokens, above: Plane?, declination: Declination?) {
   claim if entry_of(input, false, above, declination) is some(plain)

@@ -1,6 +1,7 @@
 // Rewrites one line of a notebook. All that it needs from the lines above is the plane in reach.
 //
 //   line = ["!"] [[label ":"] entry] ["#" comment]
+import unicode
 import ./angles { Acute }
 import ./declinations { Declination }
 import ./flags { Flag }
@@ -11,6 +12,7 @@ import ./notation
 import ./rakes
 import ./reach { Effect, PlaneAbove }
 import ./tokens { Tokens }
+import ./planes { Plane }
 
 // `text` has no line ending. It's bytes, because a line that isn't UTF-8 is kept as it was.
 pub data Rewritten { text: List<u8>, flags: List<Flag> = [], unchecked: Size = 0, effect: Effect }
@@ -90,6 +92,17 @@ fn convert(
         declination,
       ) fails flag {
     fails flag
+  }
+
+  // A measurement after a colon is never lost in a comment that starts as a station's name might.
+  claim if succeeds
+      and comment_of(line) is some(remark)
+      and remark.bytes.decode_char(0) is some((first, _))
+      and (unicode.is_letter(first) or unicode.is_digit(first))
+      and remark.cut(':').1 is some(rest) {
+    every plane: Plane? {
+      not grammar.has_measurement(Tokens(rest, 1), plane, right_hand, declination)
+    }
   }
 
   // An entry is written out between its label and its comment, with a flag for each miss.

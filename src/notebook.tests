@@ -431,3 +431,23 @@ test "two short numbers around a slash are flagged at the first, with any option
     }
   }
 }
+
+test "a station with a # in its name is either read or flagged, whatever it measures" (
+  drawn: Sample,
+  right_hand: Bool,
+) {
+  sample = Sample { ..drawn, label: none }
+  above = PlaneAbove { plane: Plane(45, 120), label: "", line_number: 1 }
+  for before in ["", "Stop ", "Flat ", "horizontal", "45/120 ", "A1: L 120 45 "] {
+    for name in ["2", "A2", "a", "2, bed #3", "É2", "Ж", "層", "２"] {
+      for entry in [sample.after(0).trim(), "flat", "HORIZONTAL", "L N0E 0", "R 90"] {
+        line = "{sample.start.text}{before}#{name}:{sample.gap.text}{entry}"
+        rewritten = rewrite(line, 90, above, right_hand)
+
+        // A new station never keeps the plane above in reach, as a comment does.
+        is_read = rewritten.text.starts_with("{before}#{name}: ") and rewritten.effect is not :keeps
+        expect is_read or (rewritten.flags.size == 1 and rewritten.effect is :ends)
+      }
+    }
+  }
+}
