@@ -289,7 +289,10 @@ pub fn parse(
 
   // A date or a fraction never passes for a plane: one side of the slash is plainly a bearing.
   spec start = Tokens(text, column)
-  claim if succeeds and start.current.kind is :number and start.peek().spells("/") {
+  claim if succeeds
+      and result.plane is not none
+      and start.current.kind is :number
+      and start.peek().spells("/") {
     grammar.shows_bearing(start.current) or grammar.shows_bearing(start.rest().peek())
   }
 
