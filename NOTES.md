@@ -32,6 +32,8 @@
     rounded.
 12. Correcting a measurement never changes whether it's flagged, or the size of its miss.
 13. Two short numbers around a slash never come out as a plane, with any options.
+14. A measurement after a colon is never silently lost in a comment whose `#` has a letter or a digit
+    directly after it.
 
 ## Other rules that a user would notice
 - A declination has only digits and a point before its letter, so `+12E`, `12°E`, `12 E` and
@@ -68,6 +70,9 @@
   flagged. So is a dip or a plunge with three digits, as in `L 45/030`, which looks back to front.
 - A miss that equals the tolerance passes. A billionth of a degree is allowed for float error.
 - An unquoted label ends at the first colon. Any label needs a measurement after it.
+- In the rule for a comment that could be a station, letters and digits are those of any script, so
+  `#É2: 60/200` is flagged. A word ends at anything but a Latin letter, so `sub-horizontal` counts.
+- Such a comment is flagged in place of any miss on its line, but not of an earlier mistake.
 - Labels are compared byte for byte, so `A1:`, `a1:`, `A1 :` and `"A1":` are four labels.
 - Indentation is spaces and tabs, so a quote after any other kind of space doesn't open a label.
 - A line with only a `!` is blank, so it ends a plane's reach. So does a comment that's flagged.

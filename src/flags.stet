@@ -7,6 +7,7 @@ pub type Problem =
   | not_utf8
   | control_character
   | measurement_in_label
+  | measurement_in_comment
   | unexpected(wanted: Wanted, found: Text?)  // `found` is none at the end of the entry.
   | too_precise
   | bearing_too_large
@@ -54,6 +55,9 @@ pub fn Problem.message(self) -> Text {
     :measurement_in_label => "this looks like a measurement, but the colon after it makes it "
       + "part of a label. Give each plane its own line, with any label first. "
       + `If it's a name, put the label in quotes, as in "Sample 12/3":`
+    :measurement_in_comment => "this looks like a station and its measurement, but the # makes it "
+      + "a comment. If it's a comment, put a space after the #. "
+      + `If it's a station, put the label in quotes, as in "#A2":`
     :unexpected(wanted, some(found)) => "expected {wanted.phrase}, but found \"{found}\""
     :unexpected(wanted, none) => "expected {wanted.phrase}, but the entry ends here"
     :too_precise => "an angle can have at most two decimal places"

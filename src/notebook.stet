@@ -3,6 +3,7 @@
 //   line = ["!"] [[label ":"] entry] ["#" comment]
 import unicode
 import ./angles { Acute }
+import ./comments
 import ./declinations { Declination }
 import ./flags { Flag }
 import ./grammar
@@ -76,6 +77,10 @@ fn convert(
   spec is_repeated = above is some(stated) and name == stated.label
   spec in_reach = reach.continued(name, above)?.plane
   spec is_parsed = has_entry and (is_repeated or labels.check(name, column, written) succeeds)
+  spec entry_column = column + name.char_count()
+  spec hash_column = entry_column + shorthand_of(line).char_count()
+  spec comment_passes = plain_text(line, column) succeeds
+    and if comment_of(line) is some(remark) { comments.check(remark, hash_column) succeeds }
 
   // No flag is swallowed or changed on its way up.
   claim if plain_text(line, column) fails flag { fails flag }
@@ -84,13 +89,16 @@ fn convert(
   }
 
   claim if is_parsed
-      and notation.parse(
-        written,
-        column + name.char_count(),
-        right_hand,
-        in_reach,
-        declination,
-      ) fails flag {
+      and notation.parse(written, entry_column, right_hand, in_reach, declination) fails flag {
+    fails flag
+  }
+
+  // The comment comes last, so it's flagged only if nothing before it is a mistake.
+  claim if (is_blank
+        or (is_parsed
+          and notation.parse(written, entry_column, right_hand, in_reach, declination) succeeds))
+      and comment_of(line) is some(remark)
+      and comments.check(remark, hash_column) fails flag {
     fails flag
   }
 
@@ -107,13 +115,8 @@ fn convert(
 
   // An entry is written out between its label and its comment, with a flag for each miss.
   claim if is_parsed
-      and notation.parse(
-        written,
-        column + name.char_count(),
-        right_hand,
-        in_reach,
-        declination,
-      ) returns parsed {
+      and comment_passes
+      and notation.parse(written, entry_column, right_hand, in_reach, declination) returns parsed {
     verdict = reach.check(parsed, name, above, tolerance)
     succeeds
       and result.text == with_shorthand(line, parsed.written(declination))
@@ -122,8 +125,11 @@ fn convert(
       and result.effect == verdict.effect
   }
 
-  claim if is_blank { succeeds and result.text == line and result.flags.is_empty() }
-  claim if is_blank {
+  claim if is_blank and comment_passes {
+    succeeds and result.text == line and result.flags.is_empty()
+  }
+
+  claim if is_blank and comment_passes {
     succeeds and result.effect == if line.has('#') { :keeps } else { :ends }
   }
 
@@ -133,7 +139,9 @@ fn convert(
   (label, rest) = labels.split(plain_text(line, column))
   (body, comment) = rest.cut('#')
   if label.is_empty() and body.chars.all(char => char.is_space()) {
-    return Rewritten { text: line, effect: if comment is none { :ends } else { :keeps } }
+    remark = comment else return Rewritten { text: line, effect: :ends }
+    comments.check(remark, column + body.char_count())
+    return Rewritten { text: line, effect: :keeps }
   }
 
   shorthand = body.trim_end()
@@ -150,7 +158,11 @@ fn convert(
   )
   var text = entry.written(declination)
   if not label.is_empty() { text = "{label} {text}" }
-  if comment is some(remark) { text.add("  #{remark}") }
+  if comment is some(remark) {
+    comments.check(remark, column + label.char_count() + body.char_count())
+    text.add("  #{remark}")
+  }
+
   verdict = reach.check(entry, label, above, tolerance)
   Rewritten {
     text: text.into_bytes(),

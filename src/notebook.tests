@@ -35,7 +35,8 @@ test "each lineation that misses is flagged, and is converted but not moved" {
 }
 
 test "labels and comments are kept" {
-  expect outcome("Stop 3:N30E 45SE#wet, 10:30") == "Stop 3: 45/120  #wet, 10:30"
+  expect outcome("Stop 3:N30E 45SE#wet at 10") == "Stop 3: 45/120  #wet at 10"
+  expect outcome("Stop 3:N30E 45SE# wet, 10:30") == "Stop 3: 45/120  # wet, 10:30"
   expect outcome("# Day 2: N30E 45NE") == "# Day 2: N30E 45NE"
   expect outcome("Grès 1: 030 45SE L 120 60 # faint") == "! Grès 1: 45/120 L 120 60  # faint @18"
 }
@@ -56,8 +57,7 @@ test "a station's label is searched, and needs a measurement, like any other" {
 }
 
 test "any other # starts a comment" {
-  comment =
-    each("# 12: N30E 45NE", "#12 was flooded", "#a1: flat", "#1 #2: flat", "##1: flat", "#:")
+  comment = each("# 12: N30E 45NE", "#12 was flooded", "#a1: wet", "#1 #2: wet", "##1: flat", "#:")
   expect outcome(comment) == comment
   expect outcome("Stop #3 # top: 45/120") == "! Stop #3 # top: 45/120 @1"
 }
@@ -70,12 +70,37 @@ test "a comment after a plane or a label can start with a number" {
     == "00/000  #2: wet"
 }
 
+test "a comment that could be a station is flagged at its #, and its line isn't converted" {
+  (line, column) = each(
+    ("#a1: flat", 1),
+    ("#1 #2: flat", 1),
+    ("\u{a0}#A2: 60/200", 2),
+    ("Flat #2: 45/120", 6),
+    ("Grès: 030° 45SE\t#photo: 12", 17),
+    ("Stop 3:N30E 45SE#wet, 10:30", 17),
+    (`"a": flat #2: 6": wet`, 11),
+    ("45/120 L 300 45 #2: 60/200", 17),
+  )
+  expect rewrite(line, 5) == Rewritten {
+    text: concat(["! ", line]),
+    flags: [Flag { column, problem: :measurement_in_comment }],
+    effect: :ends,
+  }
+
+  expect outcome("! {line}") == "! {line} @{column + 2}"
+}
+
+test "a mistake before such a comment is flagged in its place" {
+  (entry, column) = each(("N30E 45NE", 8), ("45/120, S1: flat", 1), ("R 90", 1), ("A1:", 4))
+  expect outcome("{entry} #A2: 60/200") == "! {entry} #A2: 60/200 @{column}"
+}
+
 test "a quoted label is copied, and never searched" {
   label = each(`"Sample 12/3":`, `"flat":`, `"":`, `"# x":`, `"a: N30E 45NE":`)
   expect outcome("{each("", " \t", "! ")}{label}L S60E 45") == "{label} L 120 45"
   expect outcome(`! "Day 2, 10:30, bag #4": 210 45NW # loose?`)
     == `"Day 2, 10:30, bag #4": 45/300  # loose?`
-  expect outcome(`"a": flat #2: 6": wet`) == `"a": 00/000  #2: 6": wet`
+  expect outcome(`"a": flat #2: six": wet`) == `"a": 00/000  #2: six": wet`
 }
 
 test "a quoted label must be plain text, and have a good measurement after it" {
@@ -272,6 +297,7 @@ table Piece    | text: Str {
   label        | "é1:"
   comment      | "# x"
   station      | "#2:"
+  named        | "#A:"
   flat         | "flat"
   quote        | `"`
   end_quote    | `":`
