@@ -303,6 +303,25 @@ test "a tolerance of 0 flags a rake that rounding has moved off its plane" with 
   })
 }
 
+const rake_warning = "outcrop: rakes are now L lines, so mend planes in your original notes\n"
+
+test "a run that flags a line and writes a rake ends with a warning about mending" with scenarios {
+  reason = "this lineation leaves its plane by 6.91°, and the tolerance is 5°"
+  with_notes("10/120 R 90\nL 145 16\n", () => {
+    expect run_command("notes") == CommandResult {
+      exit_code: 1,
+      stdout: "10/120 L 120 10\n! L 145 16\n",
+      stderr: "notes:2:1: {reason} (the plane is on line 1)\noutcrop: 1 line flagged\n{rake_warning}",
+    }
+
+    expect run_command("", input: "10/120 R 90 L 145 16\n") == CommandResult {
+      exit_code: 1,
+      stdout: "! 10/120 L 120 10 L 145 16\n",
+      stderr: "<stdin>:1:13: {reason}\noutcrop: 1 line flagged\n{rake_warning}",
+    }
+  })
+}
+
 // Runs the command on the file "notes", and checks that its output survives a second run.
 fn run_twice(options: Str) -> CommandResult {
   first = run_command("{options} notes")
