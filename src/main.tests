@@ -704,6 +704,21 @@ test "a drawn fault notebook survives a second run, and means the same with eith
   })
 }
 
+test "a drawn fault notebook gets the warning just when it has a flag and has lost a rake" (
+  drawn: FaultNotes,
+  is_strict: Bool,
+) with scenarios {
+  notes = drawn.map(note => "{note.text}\n").join("")
+  with_notes(notes, () => {
+    for option in ["", "--right-hand", "--declination 12E"] {
+      result = run_command("-t {if is_strict { 0 } else { 5 }} {option} notes")
+      is_owed = result.stdout.has('!') and result.stdout.count("R ") < notes.count("R ")
+      expect result.stderr.ends_with(rake_warning) == is_owed
+      expect result.stderr.count("rakes are now") == Int(is_owed)
+    }
+  })
+}
+
 test "a declination changes no flag or message in a drawn fault notebook" (
   drawn: FaultNotes,
   declination: Declination,
