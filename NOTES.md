@@ -81,4 +81,6 @@
 - Lines lose their indentation and any spaces, tabs, form feeds and CRs at their end, and end in LF.
 - A byte-order mark at the start of the notes is dropped, and any other is kept. If one would start
   the output, another is put before it, for the next run to drop.
+- A run that can't read to the end of the notes, or loses output, gives no counts and no warning
+  about rakes.
 - Unchecked lineations don't change the exit code.

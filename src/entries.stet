@@ -6,7 +6,7 @@ import ./lineations { Lineation }
 import ./planes { Plane }
 
 // A lineation, and the column of its L, or of its word if it was written as a rake.
-pub data Noted { lineation: Lineation, column: Int }
+pub data Noted { lineation: Lineation, column: Int, is_rake: Bool = false }
 
 pub data Entry { plane: Plane?, lineations: List<Noted> }
 

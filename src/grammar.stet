@@ -191,7 +191,7 @@ pub spec fn lineation_at(
     surface = try plane
     (angle, rest) = try rake_at(input.rest(), surface, right_hand)
     lineation = rakes.lineation(surface, try rakes.Rake.of(if angle == 180 { 0 } else { angle }))
-    return (Noted { lineation, column: input.current.column }, rest)
+    return (Noted { lineation, column: input.current.column, is_rake: true }, rest)
   }
 
   if not input.current.spells("L") { return none }

@@ -23,9 +23,12 @@ Options is cli.Cli {
   file as "FILE", tolerance as "-t --tolerance DEGREES", declination as "--declination DEGREES"
 }
 
-data Tally { lines: Int = 0, flagged: Int = 0, unchecked: Int = 0 }
+data Tally { lines: Int = 0, flagged: Int = 0, unchecked: Int = 0, replaced_rake: Bool = false }
 
 const byte_order_mark = "\u{feff}"
+
+// A rake that's become an L no longer follows its plane if that's mended in the output.
+const mending_warning = "outcrop: rakes are now L lines, so mend planes in your original notes"
 
 fn source_name(file: cli.FileOrDash?) -> Text {
   if file is some(named) and named.path() is not none {
@@ -60,6 +63,10 @@ spec fn is_clean() -> Bool {
   every notebook.rewrite returned rewritten { rewritten.flags.is_empty() }
 }
 
+spec fn has_replaced_rake() -> Bool {
+  any notebook.rewrite returned rewritten { rewritten.replaces_rake }
+}
+
 fn convert_lines(options: Options, add: fn([u8]) fails io.Error) -> Tally {
   // Each line is rewritten, written and reported once, in that order and under its own number.
   claim before write_line(text, _) {
@@ -81,6 +88,7 @@ fn convert_lines(options: Options, add: fn([u8]) fails io.Error) -> Tally {
   }
 
   claim if succeeds { (result.flagged == 0) == is_clean() }
+  claim if succeeds { result.replaced_rake == has_replaced_rake() }
 
   // The first line has no plane in reach, and each other has just what the line before it left.
   claim before notebook.rewrite(_, _, given, _, _) {
@@ -107,6 +115,7 @@ fn convert_lines(options: Options, add: fn([u8]) fails io.Error) -> Tally {
     if tally.lines == 1 and rewritten.text.starts_with(byte_order_mark) { add(byte_order_mark) }
     write_line(rewritten.text, add)
     tally.unchecked += rewritten.unchecked
+    if rewritten.replaces_rake { tally.replaced_rake = true }
     if not rewritten.flags.is_empty() { tally.flagged += 1 }
     print_flags(name, tally.lines, rewritten.flags)
     above = reach.after_line(above, rewritten.effect, tally.lines)
@@ -133,6 +142,10 @@ fn main() -> u8 {
     or cli.read<Options> failed
     or (io.Reader.each_line returned _ and io.with_stdout returned _)
 
+  // A run that leaves something to mend, and has replaced a rake, ends with the warning.
+  claim not (result == 1 and has_replaced_rake())
+    or (last io.print_error(text) returned _ and text == mending_warning)
+
   // Every line is held to the tolerance that the user gave, and to the right-hand rule just if
   // they declared it. It's corrected by just the declination that they gave, if any.
   claim before notebook.rewrite(_, tolerance, _, right_hand, declination) {
@@ -152,5 +165,6 @@ fn main() -> u8 {
 
   if tally.flagged == 0 { return 0 }
   io.print_error("outcrop: {tally.flagged.with_noun("line", "lines")} flagged")
+  if tally.replaced_rake { io.print_error(mending_warning) }
   1
 }

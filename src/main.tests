@@ -285,7 +285,7 @@ test "a miss beside a rake is flagged where it was written" with scenarios {
       stdout: "! 45/120 L 052.21 20.7 L 300 45\nL 120 45\n45/067.79 L 000 20.7\n"
         + "45/120 L 052.21 20.7\n",
       stderr: "notes:1:13: this lineation leaves its plane by 90°, and the tolerance is 5°\n"
-        + "outcrop: 1 line flagged\n",
+        + "outcrop: 1 line flagged\n{rake_warning}",
     }
   })
 }
@@ -296,7 +296,7 @@ test "a tolerance of 0 flags a rake that rounding has moved off its plane" with 
       exit_code: 1,
       stdout: "! 45/120 L 052.21 20.7\nL 120 45\n90/120 L 030 30\n",
       stderr: "notes:1:8: this lineation leaves its plane by 0.01°, and the tolerance is 0°\n"
-        + "outcrop: 1 line flagged\n",
+        + "outcrop: 1 line flagged\n{rake_warning}",
     }
 
     expect run_command("--tolerance 0.01 notes").exit_code == 0
@@ -319,6 +319,14 @@ test "a run that flags a line and writes a rake ends with a warning about mendin
       stdout: "! 10/120 L 120 10 L 145 16\n",
       stderr: "<stdin>:1:13: {reason}\noutcrop: 1 line flagged\n{rake_warning}",
     }
+  })
+}
+
+test "no warning is given for a run with no flag, or a rake that's only copied" with scenarios {
+  input =
+    each("45/120 R 90\n", "45/120 R 90 x\n", "45/120 R 90 #a: 1\n", "R 90: 45/120 # R 90\nx\n")
+  with_notes("", () => {
+    expect not run_command("", input: input).stderr.contains("rakes are now")
   })
 }
 

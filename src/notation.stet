@@ -262,7 +262,7 @@ fn read_lineation(
 
   column = input.current.column
   if means_rake(input.current) {
-    return Noted { lineation: read_rake(edit input, plane, right_hand), column }
+    return Noted { lineation: read_rake(edit input, plane, right_hand), column, is_rake: true }
   }
 
   if not input.eat("L") { fail unexpected(input.current, :lineation) }

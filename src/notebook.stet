@@ -16,7 +16,13 @@ import ./tokens { Tokens }
 import ./planes { Plane }
 
 // `text` has no line ending. It's bytes, because a line that isn't UTF-8 is kept as it was.
-pub data Rewritten { text: List<u8>, flags: List<Flag> = [], unchecked: Size = 0, effect: Effect }
+pub data Rewritten {
+  text: List<u8>,
+  flags: List<Flag> = [],
+  unchecked: Size = 0,
+  replaces_rake: Bool = false,  // whether `text` has an L where the notes had a rake
+  effect: Effect,
+}
 
 // A flagged line starts with this, so that it can't be taken for a good one. It's skipped when it's
 // read, so a geologist can mend the output and run it through again.
@@ -122,6 +128,7 @@ fn convert(
       and result.text == with_shorthand(line, parsed.written(declination))
       and result.flags == verdict.flags
       and result.unchecked == verdict.unchecked
+      and result.replaces_rake == parsed.lineations.any(noted => noted.is_rake)
       and result.effect == verdict.effect
   }
 
@@ -168,6 +175,7 @@ fn convert(
     text: text.into_bytes(),
     flags: verdict.flags,
     unchecked: verdict.unchecked,
+    replaces_rake: entry.lineations.any(noted => noted.is_rake),
     effect: verdict.effect,
   }
 }
@@ -200,6 +208,7 @@ pub fn rewrite(
   claim if convert(note, column, tolerance, above, right_hand, declination) returns plain {
     result.flags == plain.flags
       and result.unchecked == plain.unchecked
+      and result.replaces_rake == plain.replaces_rake
       and result.effect == plain.effect
       and result.text == if plain.flags.is_empty() { plain.text } else { "! " + plain.text }
   }

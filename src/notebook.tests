@@ -204,7 +204,7 @@ test "a rake is measured in its own line's plane, or else in the one that it con
   above = PlaneAbove { plane: Plane(45, 120), label: "A1:", line_number: 7 }
   label = each("", "A1: ")
   expect rewrite("{label}R 30NE", 5, above)
-    == Rewritten { text: "{label}L 052.21 20.7".into_bytes(), effect: :keeps }
+    == Rewritten { text: "{label}L 052.21 20.7".into_bytes(), replaces_rake: true, effect: :keeps }
   expect rewrite("{label}60/200 R 90", 5, above).text == "{label}60/200 L 200 60".bytes
   expect rewrite("A2: L S60E 45 R 90", 5, above) == Rewritten {
     text: "! A2: L S60E 45 R 90".bytes,
