@@ -87,6 +87,28 @@ test "every lineation that has no plane is counted, even in a run that fails" wi
   })
 }
 
+const not_checked = "not checked, with no plane on the same line or in reach above"
+
+test "the count of unchecked lineations gives each of their lines once" with scenarios {
+  notes = "A1: 45/120\nslicks: L 300 45\nL 120 45 L 030 0\nA2: 60/200\nL 200 60\n\nL 200 60\n"
+  with_notes(notes, () => {
+    expect run_command("notes") == CommandResult {
+      stdout: notes.replace("030 0", "030 00"),
+      stderr: "outcrop: 4 lineations {not_checked} (lines 2, 3, 7)\n",
+    }
+  })
+}
+
+test "it gives only the first ten lines" with scenarios {
+  notes = "# fold axes\n" + "L 120 45\n".repeat(11)
+  with_notes(notes, () => {
+    expect run_command("notes") == CommandResult {
+      stdout: notes,
+      stderr: "outcrop: 11 lineations {not_checked} (lines 2, 3, 4, 5, 6, 7, 8, 9, 10, 11 and more)\n",
+    }
+  })
+}
+
 test "lineations below a plane are checked against it, and a miss names its line" with scenarios {
   with_notes("A1: N30E 45SE\n# slickensides\n  L N60W 45\nL S60E 45\nA1: L 210 45\n", () => {
     ending = "and the tolerance is 5° (the plane is on line 1)"
