@@ -594,9 +594,15 @@ fn plane_for(station: Station, above: [Row]) -> (Int, Slope)? {
   none
 }
 
+// Reads back the line numbers that end the count of unchecked lineations.
+fn unchecked_lines(result: CommandResult) -> List<Int> {
+  list = result.stderr.cut_text(not_checked).1 else return []
+  list.cut(')').0.words().filter_map(word => word.trim_suffix(",").to_int())
+}
+
 test "each drawn lineation is checked against just the plane that reaches it" (rows: Rows)
     with scenarios {
-  var notes = "", stdout = "", misses = List<Text>(), unchecked = 0
+  var notes = "", stdout = "", misses = List<Text>(), unchecked = List<Int>()
   for index, row in rows {
     (note, converted) = match row {
       :plane(station, dip) => ("{station.label}N30E {dip}S", "{station.label}{dip}/120")
@@ -611,7 +617,7 @@ test "each drawn lineation is checked against just the plane that reaches it" (r
             )
           }
         } else {
-          unchecked += 1
+          unchecked.push(index + 1)
         }
 
         ("{station.label}L S60E {plunge}", "{station.label}L 120 {plunge}")
@@ -631,9 +637,28 @@ test "each drawn lineation is checked against just the plane that reaches it" (r
     expect result.exit_code == if stdout.has('!') { 1 } else { 0 }
     reported = result.stderr.lines().filter(line => line.contains("leaves its plane"))
     expect reported.map(line => copy line) == misses
-    expect result.stderr.contains("not checked") == (unchecked > 0)
-    expect result.stderr.contains("outcrop: {unchecked} lineation") == (unchecked > 0)
+    expect result.stderr.contains("not checked") == (unchecked.size > 0)
+    expect result.stderr.contains("outcrop: {unchecked.size} lineation") == (unchecked.size > 0)
+    expect unchecked_lines(result) == unchecked.first_items(10)
     expect run_command("", input: stdout).stdout == stdout
+  })
+}
+
+test "any number of lines with unchecked lineations are listed, up to ten" with scenarios {
+  is_spaced = each(false, true)
+  has_two = each(false, true)
+  with_notes("", () => {
+    for size in 1..=13 {
+      row = (if is_spaced { "# wet\n" } else { "" })
+        + (if has_two { "L 1 2 L 3 4\n" } else { "L 1 2\n" })
+      result = run_command("", input: row.repeat(size))
+      expect result.exit_code == 0
+      expect result.stderr.starts_with("outcrop: {size * (1 + Int(has_two))} lineation")
+      expect unchecked_lines(result)
+        == List.filled_by(min(size, 10), index => (index + 1) * (1 + Int(is_spaced)))
+      expect result.stderr.contains(if size == 1 { "above (line " } else { "above (lines " })
+      expect result.stderr.ends_with(" and more)\n") == (size > 10)
+    }
   })
 }
 
