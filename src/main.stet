@@ -9,6 +9,7 @@ import ./declinations { Declination }
 import ./flags { Flag }
 import ./notebook
 import ./reach { PlaneAbove }
+import ./unchecked { Unchecked }
 
 // Rewrites geologists' notes on planes and lineations in one convention, and flags impossible ones.
 data Options {
@@ -23,7 +24,12 @@ Options is cli.Cli {
   file as "FILE", tolerance as "-t --tolerance DEGREES", declination as "--declination DEGREES"
 }
 
-data Tally { lines: Int = 0, flagged: Int = 0, unchecked: Int = 0, replaced_rake: Bool = false }
+data Tally {
+  lines: Int = 0,
+  flagged: Int = 0,
+  unchecked: Unchecked = Unchecked(),
+  replaced_rake: Bool = false,
+}
 
 const byte_order_mark = "\u{feff}"
 
@@ -114,7 +120,7 @@ fn convert_lines(options: Options, add: fn([u8]) fails io.Error) -> Tally {
     // A second run drops a byte-order mark from the start, and that mustn't be part of a label.
     if tally.lines == 1 and rewritten.text.starts_with(byte_order_mark) { add(byte_order_mark) }
     write_line(rewritten.text, add)
-    tally.unchecked += rewritten.unchecked
+    tally.unchecked.add(tally.lines, rewritten.unchecked)
     if rewritten.replaces_rake { tally.replaced_rake = true }
     if not rewritten.flags.is_empty() { tally.flagged += 1 }
     print_flags(name, tally.lines, rewritten.flags)
@@ -158,11 +164,7 @@ fn main() -> u8 {
 
   options = cli.read<Options>("outcrop") catch e { return cli.report(e) }
   tally = convert_notes(options) catch e { return io.report(2, "outcrop: {e}") }
-  if tally.unchecked > 0 {
-    count = tally.unchecked.with_noun("lineation", "lineations")
-    io.print_error("outcrop: {count} not checked, with no plane on the same line or in reach above")
-  }
-
+  if tally.unchecked.message() is some(message) { io.print_error("outcrop: {message}") }
   if tally.flagged == 0 { return 0 }
   io.print_error("outcrop: {tally.flagged.with_noun("line", "lines")} flagged")
   if tally.replaced_rake { io.print_error(mending_warning) }

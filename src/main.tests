@@ -71,7 +71,7 @@ test "a lineation by itself is converted, and reported as unchecked" with scenar
   with_notes("45/120\n\nL N60W 10\n", () => {
     expect run_command("notes") == CommandResult {
       stdout: "45/120\n\nL 300 10\n",
-      stderr: "outcrop: 1 lineation not checked, with no plane on the same line or in reach above\n",
+      stderr: "outcrop: 1 lineation {not_checked} (line 3)\n",
     }
   })
 }
@@ -81,8 +81,7 @@ test "every lineation that has no plane is counted, even in a run that fails" wi
     result = run_command("notes")
     expect result.exit_code == 1
     expect result.stderr.ends_with(
-      "\noutcrop: 3 lineations not checked, with no plane on the same line or in reach above\n"
-        + "outcrop: 1 line flagged\n"
+      "\noutcrop: 3 lineations {not_checked} (lines 1, 2)\n" + "outcrop: 1 line flagged\n"
     )
   })
 }
@@ -367,7 +366,7 @@ test "an east declination is added to each bearing, but not in labels or comment
     expect run_twice("--declination 12E") == CommandResult {
       stdout: "45/132T L 132T 45\n45/132T\n45/132T\n# by the stream, 030 45SE\n"
         + "Stop 030: 30/002T  # was 30/350\n30/000T\nL 000T 30\n\nL 002T 05\n",
-      stderr: "outcrop: 1 lineation not checked, with no plane on the same line or in reach above\n",
+      stderr: "outcrop: 1 lineation {not_checked} (line 9)\n",
     }
   })
 }
