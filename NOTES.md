@@ -1,10 +1,7 @@
 # Notes
 
 ## Open questions about the spec
-- **Should a bearing with a `T` be read without `--declination`?** With the option it's read as
-  already true, or a second run would change corrected notes, against rule 8. Without it, `45/132T` is
-  flagged, as it always was, since there's no telling how it lies to a compass bearing or to letters
-  near it. So corrected notes need the option on every later run.
+None.
 
 ## Rules that must always hold
 1. However I write a plane or a line, I get the same output, even around north, and even if it's

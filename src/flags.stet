@@ -17,6 +17,7 @@ pub type Problem =
   | dip_or_strike(right_hand: Bool)  // Without the rule, a strike needs letters too.
   | against_right_hand(strike: Bearing, toward: CompassPoint)
   | letters_after_bearing
+  | true_without_declination
   | along_strike(strike: Bearing, toward: CompassPoint)
   | rake_without_plane
   | rake_on_flat_plane
@@ -79,6 +80,8 @@ pub fn Problem.message(self) -> Text {
       + "not {toward.name.upper_ascii()}"
     :letters_after_bearing => "dip/bearing takes no compass letters. "
       + "If the first number is a strike, give it three digits, as in 030/45SE"
+    :true_without_declination => "a T marks a bearing that's already corrected to true north. "
+      + "To read it, give the same --declination that corrected it"
     :along_strike(strike, toward) => {
       one_way = angles.axis(angles.turn(strike, 90))
       "a plane can't dip along its own strike: this one must dip toward {written(one_way, 3)} "

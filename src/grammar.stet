@@ -73,11 +73,9 @@ pub spec fn is_marked_true(input: Tokens) -> Bool {
 // A downhill bearing or a lineation's, as the compass would give it.
 pub spec fn direction_at(input: Tokens, declination: Declination?) -> (Bearing, Tokens)? {
   (bearing, rest) = try bearing_at(input)
-  if declination is some(known) and is_marked_true(input) {
-    return (angles.turn(bearing, -known.east), rest.rest())
-  }
-
-  (bearing, rest)
+  if not is_marked_true(input) { return (bearing, rest) }
+  known = try declination
+  (angles.turn(bearing, -known.east), rest.rest())
 }
 
 // A strike and then a dip.
@@ -320,8 +318,7 @@ proof fn declination_changes_no_lineation(
 
 proof fn declination_changes_no_plane(input: Tokens, right_hand: Bool, declination: Declination) {
   spec plain = plane_at(input, right_hand, none)
-  claim if not has_true_bearing(input)
-      or (plain is some((_, rest)) and not rest.current.spells("T")) {
+  claim if plain is not none or not has_true_bearing(input) {
     identical(plane_at(input, right_hand, declination), plain)
   }
 

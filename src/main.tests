@@ -417,6 +417,17 @@ test "a declination of 0 still marks each bearing" with scenarios {
   })
 }
 
+test "corrected notes are flagged without a declination, and the flag names it" with scenarios {
+  with_notes("45/132T L 132T 45\n", () => {
+    expect run_twice("") == CommandResult {
+      exit_code: 1,
+      stdout: "! 45/132T L 132T 45\n",
+      stderr: "notes:1:7: a T marks a bearing that's already corrected to true north. "
+        + "To read it, give the same --declination that corrected it\noutcrop: 1 line flagged\n",
+    }
+  })
+}
+
 test "a bad declination is refused" with scenarios {
   with_notes("45/120\n", () => {
     for declination in ["12", "-12", "180.01W", "-12E", "''", ""] {

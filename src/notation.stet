@@ -127,11 +127,10 @@ fn read_direction(edit input: Tokens, declination: Declination?) -> Bearing {
   is_azimuth = input.current.kind is :number
   end = input.column
   bearing = read_bearing(edit input)
-  if declination is some(known) and is_azimuth and input.current.column == end and input.eat("T") {
-    return known.to_magnetic(bearing)
-  }
-
-  bearing
+  mark = input.current
+  if not (is_azimuth and mark.column == end and input.eat("T")) { return bearing }
+  known = declination else fail flag(mark, :true_without_declination)
+  known.to_magnetic(bearing)
 }
 
 pub fn skip_separator(edit input: Tokens) { _ = input.eat("/") or input.eat(",") }

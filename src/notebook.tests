@@ -279,11 +279,20 @@ test "a T is only read where the output has one" {
     ("45/360.01T", 4),
   )
   expect corrected(line, 12) == "! {line} @{column}"
+
+  // The option wouldn't help, so it isn't suggested.
+  expect rewrite(line, 5).flags == rewrite(line, 5, declination: Declination { east: 12 }).flags
 }
 
 test "a T isn't read without a declination" {
   expect outcome("45/132T") == "! 45/132T @7"
   expect outcome("45/120 L 132T 45") == "! 45/120 L 132T 45 @13"
+}
+
+test "a T that a declination would read is flagged for the lack of one" {
+  (line, column) = each(("45/132T", 7), ("45/132°t x", 8), ("L 5T/45", 4), ("flat, L 1.5T", 12))
+  expect rewrite(line, 5, right_hand: each(false, true)).flags
+    == [Flag { column, problem: :true_without_declination }]
 }
 
 // Pieces of lines, since random bytes hardly ever parse.
