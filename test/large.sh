@@ -55,6 +55,18 @@ expect_run 0 ''
 { printf '45/120'; repeat 200000 ' L 052.21 20.7'; echo; } > expected
 expect_run 0 ''
 
+# Only the first ten of a million unchecked lines are listed, and the warning about rakes is last.
+{ repeat 1000000 'L 120 45  #note: wet\n'; echo '45/120 R 90'; echo 'Date: 6/1'; } > in
+{ repeat 1000000 'L 120 45  #note: wet\n'; echo '45/120 L 120 45'; echo '! Date: 6/1'; } > expected
+expect_run 1 'outcrop: rakes are now L lines, so mend planes in your original notes'
+grep -q '^outcrop: 1,000,000 lineations .* (lines 1, 2, 3, 4, 5, 6, 7, 8, 9, 10 and more)$' err
+
+# A comment is searched once, to its very end, and not again from each colon or #.
+{ repeat 1000000 '#a: flatter '; echo 'flat'; } > in
+{ printf '! '; cat in; } > expected
+expect_run 1 'outcrop: 1 line flagged'
+grep -q '^in:1:1: this looks like a station' err
+
 # A million lines are corrected, and a second run leaves them alone.
 options='--declination 12E'
 repeat 500000 'Stop 1: N30E 45SE L S60E 45 # wet\nR 30NE\n' > in
