@@ -52,7 +52,7 @@ pub fn check(comment: Str, column: Int) {
     }
   }
 
-  // The message's advice always works.
+  // A space after the # always gets a comment through, as the message says.
   claim if comment.starts_with(" ") { succeeds }
 
   if not starts_name(comment) { return }
@@ -68,9 +68,10 @@ pub fn check(comment: Str, column: Int) {
 proof fn angle_is_clue(token: Token) {
   claim if grammar.angle_of(token) is not none { is_clue(token) }
 
-  // A digit's byte is a character by itself.
-  bytes = token.text.bytes
   if grammar.angle_of(token) is none { return }
+
+  // An angle has a digit among its bytes, and that byte is a character by itself.
+  bytes = token.text.bytes
   prove bytes.any(byte => byte.is_digit())
   if bytes.find_where(byte => byte.is_digit()) is some(at) {
     utf8_chars_cut(bytes, at)

@@ -290,8 +290,11 @@ pub proof fn declination_changes_no_meaning(
   }
 
   declination_changes_no_plane(input, right_hand, declination)
+
+  // The lineations either continue the plane above, or follow the entry's own.
   declination_changes_no_lineation(input, above, right_hand, declination)
   if plane_at(input, right_hand, none) is some((plane, rest)) {
+    // The prover can find this step by itself, but it's half of the argument.
     declination_changes_no_lineation(rest, plane, right_hand, declination)
   }
 }
