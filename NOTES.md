@@ -1,7 +1,9 @@
 # Notes
 
 ## Open questions about the spec
-None.
+- **Should a comment be flagged when only the text before its `#` touches it?** Rule 14 takes
+  "touches" to mean directly after the `#`, since a space there is the way to keep a comment. So
+  `Flat# 2: 45/120` is still read as a flat plane and a comment, as `Flat # 2: 45/120` is.
 
 ## Rules that must always hold
 1. However I write a plane or a line, I get the same output, even around north, and even if it's
