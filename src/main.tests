@@ -3,9 +3,33 @@ import server/scenarios { CommandResult, run_command, start_command }
 import ./angles { Bearing }
 import ./samples { Sample, quarter, shortest }
 
+pub const not_checked = "not checked, with no plane on the same line or in reach above"
+pub const rake_warning = "outcrop: rakes are now L lines, so mend planes in your original notes\n"
+
 // Runs a test's commands on a machine whose file "notes" holds this text.
-fn with_notes(notes: Str, scene: fn()) {
+pub fn with_notes(notes: Str, scene: fn()) {
   scenarios.run(main, autostart: false, files: [("notes", notes)], scene)
+}
+
+// Runs the command on an earlier run's output, and checks that no line or exit code changes.
+pub fn run_again(options: Str, first: CommandResult) -> CommandResult {
+  second = run_command(options, input: first.stdout)
+  expect second.stdout == first.stdout and second.exit_code == first.exit_code
+  second
+}
+
+// Runs the command on the file "notes", and checks that its output survives a second run.
+pub fn run_twice(options: Str) -> CommandResult {
+  first = run_command("{options} notes")
+  _ = run_again(options, first)
+  first
+}
+
+// The line and the column of each flag on the file "notes".
+pub fn places(result: CommandResult) -> Text {
+  result.stderr.lines()
+    .filter_map(line => (try line.strip_prefix("notes:")).cut_text(": ").0)
+    .join(" ")
 }
 
 test "the spec's three notations give the same output" with scenarios {
@@ -86,8 +110,6 @@ test "every lineation that has no plane is counted, even in a run that fails" wi
   })
 }
 
-const not_checked = "not checked, with no plane on the same line or in reach above"
-
 test "the count of unchecked lineations gives each of their lines once" with scenarios {
   notes = "A1: 45/120\nslicks: L 300 45\nL 120 45 L 030 0\nA2: 60/200\nL 200 60\n\nL 200 60\n"
   with_notes(notes, () => {
@@ -155,13 +177,6 @@ test "with the right-hand rule, a strike that's a number needs no letters" with 
 
     expect run_command("notes").stdout.starts_with("! 030/45\n! 210 45\n")
   })
-}
-
-// The line and the column of each flag on the file "notes".
-fn places(result: CommandResult) -> Text {
-  result.stderr.lines()
-    .filter_map(line => (try line.strip_prefix("notes:")).cut_text(": ").0)
-    .join(" ")
 }
 
 test "the right-hand rule doesn't overrule letters, or settle what could go either way"
@@ -324,8 +339,6 @@ test "a tolerance of 0 flags a rake that rounding has moved off its plane" with 
   })
 }
 
-const rake_warning = "outcrop: rakes are now L lines, so mend planes in your original notes\n"
-
 test "a run that flags a line and writes a rake ends with a warning about mending" with scenarios {
   reason = "this lineation leaves its plane by 6.91°, and the tolerance is 5°"
   with_notes("10/120 R 90\nL 145 16\n", () => {
@@ -349,14 +362,6 @@ test "no warning is given for a run with no flag, or a rake that's only copied" 
   with_notes("", () => {
     expect not run_command("", input: input).stderr.contains("rakes are now")
   })
-}
-
-// Runs the command on the file "notes", and checks that its output survives a second run.
-fn run_twice(options: Str) -> CommandResult {
-  first = run_command("{options} notes")
-  second = run_command(options, input: first.stdout)
-  expect second.stdout == first.stdout and second.exit_code == first.exit_code
-  first
 }
 
 test "an east declination is added to each bearing, but not in labels or comments" with scenarios {
@@ -485,7 +490,7 @@ test "an empty file, a byte-order mark, CR LF and a missing last newline" with s
 test "a second byte-order mark survives a second run" with scenarios {
   with_notes("\u{feff}\u{feff}A1: 45/120\nA1: L 300 45\n", () => {
     first = run_command("notes")
-    expect run_command("", input: first.stdout) == first
+    expect run_again("", first) == first
   })
 }
 
@@ -497,9 +502,7 @@ test "nothing that's dropped from the edges of a line makes a second run differ"
     for outer in edges {
       for inner in edges {
         line = if is_before { "{outer}{inner}{note}" } else { "{note}{inner}{outer}" }
-        first = run_command("", input: "{line}\nA1: L 300 45")
-        second = run_command("", input: first.stdout)
-        expect second.stdout == first.stdout and second.exit_code == first.exit_code
+        _ = run_again("", run_command("", input: "{line}\nA1: L 300 45"))
       }
     }
   })
@@ -642,7 +645,7 @@ test "each drawn lineation is checked against just the plane that reaches it" (r
   }
 
   with_notes(notes, () => {
-    result = run_command("notes")
+    result = run_twice("")
     expect result.stdout == stdout
     expect result.exit_code == if stdout.has('!') { 1 } else { 0 }
     reported = result.stderr.lines().filter(line => line.contains("leaves its plane"))
@@ -650,7 +653,6 @@ test "each drawn lineation is checked against just the plane that reaches it" (r
     expect result.stderr.contains("not checked") == (unchecked.size > 0)
     expect result.stderr.contains("outcrop: {unchecked.size} lineation") == (unchecked.size > 0)
     expect unchecked_lines(result) == unchecked.first_items(10)
-    expect run_command("", input: stdout).stdout == stdout
   })
 }
 
@@ -753,13 +755,8 @@ test "a drawn fault notebook survives a second run, and means the same with eith
   is_strict: Bool,
 ) with scenarios {
   with_notes(drawn.map(note => "{note.text}\n").join(""), () => {
-    outputs = ["", "--right-hand"].map(option => {
-      options = "-t {if is_strict { 0 } else { 5 }} {option}"
-      first = run_command("{options} notes")
-      second = run_command(options, input: first.stdout)
-      expect second.stdout == first.stdout and second.exit_code == first.exit_code
-      first.stdout
-    })
+    tolerance = if is_strict { 0 } else { 5 }
+    outputs = ["", "--right-hand"].map(option => run_twice("-t {tolerance} {option}").stdout)
 
     // One run may have had a plane to check a line against where the other didn't.
     for index, note in drawn {
