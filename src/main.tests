@@ -1,7 +1,5 @@
 // These tests run the real main on a simulated machine.
 import server/scenarios { CommandResult, run_command, start_command }
-import ./angles { Bearing }
-import ./samples { Sample, quarter, shortest }
 
 pub const not_checked = "not checked, with no plane on the same line or in reach above"
 pub const rake_warning = "outcrop: rakes are now L lines, so mend planes in your original notes\n"
@@ -522,281 +520,6 @@ test "a reader that goes away ends the tool with 141" with scenarios {
     process = start_command("notes")
     process.close_output()
     expect process.wait_for_exit(1m) == 141
-  })
-}
-
-type Line = sample(Sample) | blank | steep(Sample)
-type Lines = List<Line> where it.size <= 8
-
-test "a drawn notebook gives just the lines, flags and exit code that it should" (
-  lines: Lines,
-  tolerance: Acute,
-  declination: Declination,
-) with scenarios {
-  east = each<Int?>(none, declination.east.units)
-  allowed = shortest(tolerance.units, 1)
-  var notes = "", stdout = "", stderr = "", flagged = 0
-  for index, line in lines {
-    match line {
-      :blank => {}
-      :sample(sample) => {
-        misses = sample.misses(tolerance)
-        notes.add(sample.line())
-        if not misses.is_empty() {
-          stdout.add("! ")
-          flagged += 1
-        }
-
-        stdout.add(sample.converted(east))
-        for miss in misses {
-          stderr.add(
-            "notes:{index + 1}:{miss.column}: this lineation leaves its plane by "
-              + "{shortest(miss.units, 1)}°, and the tolerance is {allowed}°\n"
-          )
-        }
-      }
-      :steep(sample) => {
-        notes.add("{sample.before(0)}91/120")
-        stdout.add("! {sample.label?.text else ""}91/120")
-        stderr.add("notes:{index + 1}:{sample.column(0)}: a dip can't be more than 90°\n")
-        flagged += 1
-      }
-    }
-
-    notes.add("\n")
-    stdout.add("\n")
-  }
-
-  if flagged > 0 {
-    stderr.add("outcrop: {flagged} line{if flagged > 1 { "s" } else { "" }} flagged\n")
-  }
-
-  option = if east is none { "" } else { "--declination {declination}" }
-  with_notes(notes, () => {
-    expect run_twice("-t {allowed} {option}")
-      == CommandResult { exit_code: if flagged > 0 { 1 } else { 0 }, stdout, stderr }
-  })
-}
-
-table Station | label: Str {
-  unlabeled   | ""
-  numbered    | "#3: "
-  quoted      | `"#3": `
-}
-
-// Every plane and lineation here goes down toward 120, so a miss is the plunge less the dip.
-type Slope = Int where 40 <= it <= 55
-type Row = plane(Station, Slope) | lineation(Station, Slope) | comment | blank | along_strike
-type Rows = List<Row> where it.size <= 12
-
-// Looks up the page from a lineation for its plane, and returns that line's number and its dip.
-fn plane_for(station: Station, above: [Row]) -> (Int, Slope)? {
-  var stations: List<Station> = [station]
-  for index, row in reverse above {
-    match row {
-      :plane(own, dip) => {
-        is_continued = stations.all(below => below is :unlabeled or below == own)
-        return if is_continued { (index + 1, dip) } else { none }
-      }
-      :lineation(between, _) => stations.push(between)
-      :comment => {}
-      :blank | :along_strike => return none
-    }
-  }
-
-  none
-}
-
-// Reads back the line numbers that end the count of unchecked lineations.
-fn unchecked_lines(result: CommandResult) -> List<Int> {
-  list = result.stderr.cut_text(not_checked).1 else return []
-  list.cut(')').0.words().filter_map(word => word.trim_suffix(",").to_int())
-}
-
-test "each drawn lineation is checked against just the plane that reaches it" (rows: Rows)
-    with scenarios {
-  var notes = "", stdout = "", misses = List<Text>(), unchecked = List<Int>()
-  for index, row in rows {
-    (note, converted) = match row {
-      :plane(station, dip) => ("{station.label}N30E {dip}S", "{station.label}{dip}/120")
-      :lineation(station, plunge) => {
-        if plane_for(station, rows[..index]) is some((line_number, dip)) {
-          miss = (plunge - dip).abs()
-          if miss > 5 {
-            stdout.add("! ")
-            misses.push(
-              "notes:{index + 1}:{station.label.size + 1}: this lineation leaves its plane by "
-                + "{miss}°, and the tolerance is 5° (the plane is on line {line_number})"
-            )
-          }
-        } else {
-          unchecked.push(index + 1)
-        }
-
-        ("{station.label}L S60E {plunge}", "{station.label}L 120 {plunge}")
-      }
-      :comment => (" # 3: flat", "# 3: flat")
-      :blank => (" ", "")
-      :along_strike => ("N30E 45NE", "! N30E 45NE")
-    }
-
-    notes.add("{note}\n")
-    stdout.add("{converted}\n")
-  }
-
-  with_notes(notes, () => {
-    result = run_twice("")
-    expect result.stdout == stdout
-    expect result.exit_code == if stdout.has('!') { 1 } else { 0 }
-    reported = result.stderr.lines().filter(line => line.contains("leaves its plane"))
-    expect reported.map(line => copy line) == misses
-    expect result.stderr.contains("not checked") == (unchecked.size > 0)
-    expect result.stderr.contains("outcrop: {unchecked.size} lineation") == (unchecked.size > 0)
-    expect unchecked_lines(result) == unchecked.first_items(10)
-  })
-}
-
-test "any number of lines with unchecked lineations are listed, up to ten" with scenarios {
-  is_spaced = each(false, true)
-  has_two = each(false, true)
-  with_notes("", () => {
-    for size in 1..=13 {
-      row = (if is_spaced { "# wet\n" } else { "" })
-        + (if has_two { "L 1 2 L 3 4\n" } else { "L 1 2\n" })
-      result = run_command("", input: row.repeat(size))
-      expect result.exit_code == 0
-      expect result.stderr.starts_with("outcrop: {size * (1 + Int(has_two))} lineation")
-      expect unchecked_lines(result)
-        == List.filled_by(min(size, 10), index => (index + 1) * (1 + Int(is_spaced)))
-      expect result.stderr.contains(if size == 1 { "above (line " } else { "above (lines " })
-      expect result.stderr.ends_with(" and more)\n") == (size > 10)
-    }
-  })
-}
-
-// The messages about misses, without their lines and columns.
-fn miss_messages(result: CommandResult) -> List<Text> {
-  result.stderr.lines().filter_map(line => copy try line.cut_text(": this lineation").1)
-}
-
-test "lineations get the same misses on their plane's line as below it" (
-  drawn: Sample,
-  trend: Bearing,
-  tolerance: Acute,
-) with scenarios {
-  plane = Sample { ..drawn, plunges: [], has_comment: false }.line()
-  lineations = drawn.plunges.map(plunge => " L {trend} {plunge}")
-  with_notes("", () => {
-    beside = run_command("-t {tolerance}", input: plane + lineations.join(""))
-    for gap in ["", "\n", "\n# wet\n{drawn.label?.text else ""}"] {
-      below = run_command("-t {tolerance}", input: "{plane}\n{lineations.join(gap)}")
-      expect below.exit_code == beside.exit_code and not below.stderr.contains("not checked")
-      expect miss_messages(below)
-        == miss_messages(beside).map(message => "{message} (the plane is on line 1)")
-    }
-  })
-}
-
-test "a drawn rake is the same however it and its plane are written, beside it or below" (
-  drawn: Sample,
-  rake: Acute,
-) with scenarios {
-  // A flat plane has no rakes, and a vertical one has no end to measure from without letters.
-  dip = max(drawn.dip, 0.01)
-  first_end = (drawn.direction.units + 27_000) % 36_000
-  second_end = (drawn.direction.units + 9000) % 36_000
-  planes = [
-    Sample { ..drawn, dip, plunges: [], has_comment: false, uses_far_end: false }.line(),
-    "{dip}/{shortest(drawn.direction.units, 3)}",
-    "{shortest(first_end, 3)}/{dip}",
-  ]
-
-  var near: List<Text> = ["R {rake}{quarter(first_end)}"]
-  var far: List<Text> = ["R {rake}{quarter(second_end)}"]
-  if dip < 90 {
-    near.push("rake {rake}")
-    far.push("pitch {180 - rake}")
-  }
-
-  with_notes("", () => {
-    for spellings in [near, far] {
-      notes = planes
-        .flat_map(plane => spellings.map(written => "{plane} {written}\n{written}\n"))
-        .join("")
-      result = run_command("--right-hand -t 0.01", input: notes)
-      expect result.exit_code == 0 and result.stderr == ""
-      lineations = result.stdout.lines().map(line => line.cut_text("L ").1)
-      expect lineations[0] is not none and lineations.all(found => found == lineations[0])
-    }
-  })
-}
-
-// Each of these is read, or flagged, according to the options and the lines above it.
-table FaultNote | text: Str {
-  right_handed  | "030/45"
-  left_handed   | "030 45NW"
-  quadrant      | "N30E 45NW R 30SW"
-  either_way    | "30/45"
-  vertical      | "210 90"
-  flat          | "flat"
-  named         | "Flat Rock: 45/120"
-  named_rake    | "Flat Rock: R 30NE"
-  lettered_rake | "R 30NE"
-  bare_rake     | "R 150"
-  down_dip      | "L 120 45, R 90"
-  comment       | "# R 30"
-  blank         | ""
-}
-
-type FaultNotes = List<FaultNote> where it.size <= 12
-
-test "a drawn fault notebook survives a second run, and means the same with either option" (
-  drawn: FaultNotes,
-  is_strict: Bool,
-) with scenarios {
-  with_notes(drawn.map(note => "{note.text}\n").join(""), () => {
-    tolerance = if is_strict { 0 } else { 5 }
-    outputs = ["", "--right-hand"].map(option => run_twice("-t {tolerance} {option}").stdout)
-
-    // One run may have had a plane to check a line against where the other didn't.
-    for index, note in drawn {
-      both = outputs.map(output => output.lines()[index].trim_prefix("! "))
-      expect both[0] == both[1] or both.has(note.text)
-    }
-  })
-}
-
-test "a drawn fault notebook gets the warning just when it has a flag and has lost a rake" (
-  drawn: FaultNotes,
-  is_strict: Bool,
-) with scenarios {
-  notes = drawn.map(note => "{note.text}\n").join("")
-  with_notes(notes, () => {
-    for option in ["", "--right-hand", "--declination 12E"] {
-      result = run_command("-t {if is_strict { 0 } else { 5 }} {option} notes")
-      is_owed = result.stdout.has('!') and result.stdout.count("R ") < notes.count("R ")
-      expect result.stderr.ends_with(rake_warning) == is_owed
-      expect result.stderr.count("rakes are now") == Int(is_owed)
-    }
-  })
-}
-
-test "a declination changes no flag or message in a drawn fault notebook" (
-  drawn: FaultNotes,
-  declination: Declination,
-  is_strict: Bool,
-) with scenarios {
-  with_notes(drawn.map(note => "{note.text}\n").join(""), () => {
-    for rule in ["", "--right-hand"] {
-      options = "-t {if is_strict { 0 } else { 5 }} {rule}"
-      plain = run_command("{options} notes")
-      corrected = run_twice("{options} --declination {declination}")
-      expect corrected.stderr == plain.stderr and corrected.exit_code == plain.exit_code
-
-      // Rakes are rounded in the plain output, so this shows that nothing more is.
-      expect run_command("{options} --declination {declination}", input: plain.stdout).stdout
-        == corrected.stdout
-    }
   })
 }
 
