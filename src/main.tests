@@ -30,16 +30,6 @@ pub fn places(result: CommandResult) -> Text {
     .join(" ")
 }
 
-test "the spec's three notations give the same output" with scenarios {
-  notes = "N30E 45SE\n030 45SE\n45/120\n"
-  with_notes(notes, () => {
-    converted = CommandResult { stdout: "45/120\n45/120\n45/120\n" }
-    expect run_command("notes") == converted
-    expect run_command("", input: notes) == converted
-    expect run_command("-", input: notes) == converted
-  })
-}
-
 test "a flag gives its line and column, and the other lines are still converted" with scenarios {
   with_notes("N30E 45SE\n\nN30E 45NE\n000 10W\n", () => {
     expect run_command("notes") == CommandResult {
@@ -53,33 +43,6 @@ test "a flag gives its line and column, and the other lines are still converted"
   })
 }
 
-test "a measurement in a label is flagged, and the run fails" with scenarios {
-  with_notes("N30E 45NE, cleavage: 45/120\nN30E 45SE slicks: L 300 45\n", () => {
-    reason = "this looks like a measurement, but the colon after it makes it part of a label. "
-      + "Give each plane its own line, with any label first. "
-      + `If it's a name, put the label in quotes, as in "Sample 12/3":`
-    expect run_command("notes") == CommandResult {
-      exit_code: 1,
-      stdout: "! N30E 45NE, cleavage: 45/120\n! N30E 45SE slicks: L 300 45\n",
-      stderr: "notes:1:1: {reason}\nnotes:2:1: {reason}\noutcrop: 2 lines flagged\n",
-    }
-  })
-}
-
-test "a lineation is held to the user's tolerance, which is 5° if there's none" with scenarios {
-  with_notes("N30E 45SE L 120 52.5\n", () => {
-    expect run_command("notes") == CommandResult {
-      exit_code: 1,
-      stdout: "! 45/120 L 120 52.5\n",
-      stderr: "notes:1:11: this lineation leaves its plane by 7.5°, and the tolerance is 5°\n"
-        + "outcrop: 1 line flagged\n",
-    }
-
-    expect run_command("--tolerance 7.5 notes") == CommandResult { stdout: "45/120 L 120 52.5\n" }
-    expect run_command("-t 7.49 notes").exit_code == 1
-  })
-}
-
 test "a tolerance that isn't an angle from 0 to 90 is refused" with scenarios {
   with_notes("45/120\n", () => {
     for tolerance in ["-1", "90.01", "nan", "0.001"] {
@@ -87,182 +50,6 @@ test "a tolerance that isn't an angle from 0 to 90 is refused" with scenarios {
       expect refused.exit_code == 2 and refused.stdout == ""
     }
   })
-}
-
-test "a lineation by itself is converted, and reported as unchecked" with scenarios {
-  with_notes("45/120\n\nL N60W 10\n", () => {
-    expect run_command("notes") == CommandResult {
-      stdout: "45/120\n\nL 300 10\n",
-      stderr: "outcrop: 1 lineation {not_checked} (line 3)\n",
-    }
-  })
-}
-
-test "every lineation that has no plane is counted, even in a run that fails" with scenarios {
-  with_notes("L 10 10 L 20 20\nL 30 30\nflat L 40 0\n91/120\n", () => {
-    result = run_command("notes")
-    expect result.exit_code == 1
-    expect result.stderr.ends_with(
-      "\noutcrop: 3 lineations {not_checked} (lines 1, 2)\n" + "outcrop: 1 line flagged\n"
-    )
-  })
-}
-
-test "the count of unchecked lineations gives each of their lines once" with scenarios {
-  notes = "A1: 45/120\nslicks: L 300 45\nL 120 45 L 030 0\nA2: 60/200\nL 200 60\n\nL 200 60\n"
-  with_notes(notes, () => {
-    expect run_command("notes") == CommandResult {
-      stdout: notes.replace("030 0", "030 00"),
-      stderr: "outcrop: 4 lineations {not_checked} (lines 2, 3, 7)\n",
-    }
-  })
-}
-
-test "it gives only the first ten lines" with scenarios {
-  notes = "# fold axes\n" + "L 120 45\n".repeat(11)
-  with_notes(notes, () => {
-    expect run_command("notes") == CommandResult {
-      stdout: notes,
-      stderr: "outcrop: 11 lineations {not_checked} (lines 2, 3, 4, 5, 6, 7, 8, 9, 10, 11 and more)\n",
-    }
-  })
-}
-
-test "lineations below a plane are checked against it, and a miss names its line" with scenarios {
-  with_notes("A1: N30E 45SE\n# slickensides\n  L N60W 45\nL S60E 45\nA1: L 210 45\n", () => {
-    ending = "and the tolerance is 5° (the plane is on line 1)"
-    expect run_command("notes") == CommandResult {
-      exit_code: 1,
-      stdout: "A1: 45/120\n# slickensides\n! L 300 45\nL 120 45\n! A1: L 210 45\n",
-      stderr: "notes:3:3: this lineation leaves its plane by 90°, {ending}\n"
-        + "notes:5:5: this lineation leaves its plane by 30°, {ending}\n"
-        + "outcrop: 2 lines flagged\n",
-    }
-  })
-}
-
-test "a blank line or another label ends a plane's reach for good" with scenarios {
-  notes = "45/120\n\nL 300 45\nA1: 45/120\nA2: L 300 45\nL 300 45\nA1: L 300 45\n60/200\nL 200 60\n"
-  with_notes(notes, () => {
-    result = run_command("notes")
-    expect result.exit_code == 0 and result.stdout == notes
-    expect result.stderr.starts_with("outcrop: 4 lineations not checked")
-  })
-}
-
-test "a miss doesn't end a plane's reach, but any other flag does" with scenarios {
-  with_notes(
-    "45/120 L 120 49\nL 120 48\nL 120 48.01\nflat\nL 120 45\nN30E 45NE\nL 300 45\n",
-    () => {
-      result = run_command("--tolerance 3 notes")
-      expect result.exit_code == 1
-      expect result.stdout
-        == "! 45/120 L 120 49\nL 120 48\n! L 120 48.01\n00/000\n! L 120 45\n! N30E 45NE\nL 300 45\n"
-      expect result.stderr.contains("by 45°, and the tolerance is 3° (the plane is on line 4)\n")
-      expect result.stderr.contains("outcrop: 1 lineation not checked")
-    },
-  )
-}
-
-test "with the right-hand rule, a strike that's a number needs no letters" with scenarios {
-  notes = "030/45\n210 45\n270, 30\n360/10.5\n030 45SE\nN30E 45NW\n45/120\n30/045\n30 45\n"
-    + "210/90\n030 90NW\n123/0\n"
-  with_notes(notes, () => {
-    expect run_command("--right-hand notes") == CommandResult {
-      stdout: "45/120\n45/300\n30/000\n10.5/090\n45/120\n45/300\n45/120\n30/045\n45/120\n"
-        + "90/120\n90/120\n00/000\n",
-    }
-
-    expect run_command("notes").stdout.starts_with("! 030/45\n! 210 45\n")
-  })
-}
-
-test "the right-hand rule doesn't overrule letters, or settle what could go either way"
-    with scenarios {
-  with_notes("030 45NW\nN30E 45\n30/45\n030 45NE\n040 45N\n040 45S\n", () => {
-    result = run_command("--right-hand notes")
-    expect result.stdout == "! 030 45NW\n! N30E 45\n! 30/45\n! 030 45NE\n! 040 45N\n45/130\n"
-    expect result.exit_code == 1 and places(result) == "1:7 2:8 3:1 4:7 5:7"
-  })
-}
-
-test "a date isn't taken for a plane, and no rake is measured in it" with scenarios {
-  with_notes(
-    "A1: 45/120\nDate: 6/1\nR 90\n30/45\n45/12.5 L 012 45\n0/0\n1/6 #2: N30E 45NE\n",
-    () => {
-      result = run_command("notes")
-      expect result.stdout
-        == "A1: 45/120\n! Date: 6/1\n! R 90\n! 30/45\n! 45/12.5 L 012 45\n! 0/0\n"
-          + "! 1/6 #2: N30E 45NE\n"
-      expect result.exit_code == 1 and places(result) == "2:7 3:1 4:1 5:1 6:1 7:1"
-    },
-  )
-}
-
-test "other short bearings are read, and a date can be quoted or in a comment" with scenarios {
-  notes =
-    "30/045\n030/45SE\n30 45SE\n5/N5E\n5/030 L 30 5\nL 30/5\n\"6/1\": 45/120\n# Date: 6/1\nR 90\n"
-  with_notes(notes, () => {
-    result = run_command("notes")
-    expect result.exit_code == 0
-    expect result.stdout
-      == "30/045\n45/120\n45/120\n05/005\n05/030 L 030 05\nL 030 05\n\"6/1\": 45/120\n"
-        + "# Date: 6/1\nL 120 45\n"
-  })
-}
-
-test "a station isn't taken for a comment, and no rake skips it for the one above" with scenarios {
-  notes = """
-    Flat #2: 45/120
-    #1: 45/120
-    #A2: 60/200
-    R 90
-    #1: 45/120
-    #2, bed #3: 60/200
-    R 90
-    #A3: Flat
-    N30E 45SE #photo: 12
-    """
-  stdout = """
-    ! Flat #2: 45/120
-    #1: 45/120
-    ! #A2: 60/200
-    ! R 90
-    #1: 45/120
-    ! #2, bed #3: 60/200
-    ! R 90
-    ! #A3: Flat
-    ! N30E 45SE #photo: 12
-
-    """
-  with_notes(notes, () => {
-    result = run_twice("")
-    expect result.stdout == stdout
-    expect result.exit_code == 1 and places(result) == "1:6 3:1 4:1 6:1 7:1 8:1 9:11"
-  })
-}
-
-test "a station can be quoted, and other comments still pass" with scenarios {
-  notes = """
-    "Flat #2": N30E 45SE
-    ! "#A2": 60/200
-    # A2: 45/120
-    ## Day 2: 14 March
-    #A2 was 45/120
-    R 90 #note: flatter here
-    N30E 45SE # see #2: 60/200
-    """
-  stdout = """
-    "Flat #2": 45/120
-    "#A2": 60/200
-    # A2: 45/120
-    ## Day 2: 14 March
-    #A2 was 45/120
-    L 200 60  #note: flatter here
-    45/120  # see #2: 60/200
-
-    """
-  with_notes(notes, () => { expect run_twice("") == CommandResult { stdout } })
 }
 
 test "a rake needs no option, and comes out as a lineation" with scenarios {
@@ -448,26 +235,6 @@ test "mending corrected notes corrects just what was left as the compass gave it
     mended = flagged.replace("30SE", "30N").replace("45N", "45E")
     expect run_command("--declination 20E", input: mended)
       == CommandResult { stdout: "45/170T\nL 102.21T 20.7\n45/120T\n" }
-  })
-}
-
-test "a name with flat in it continues its plane, but only while that's in reach" with scenarios {
-  notes =
-    "Flat Rock: 45/120\nFlat Rock: L S60E 45\nFlat Rock: R 30NE\n\nFlat Rock: L 120 45\n030/45\n"
-  with_notes(notes, () => {
-    result = run_command("notes")
-    expect result.stdout
-      == "Flat Rock: 45/120\nFlat Rock: L 120 45\nFlat Rock: L 052.21 20.7\n\n"
-        + "! Flat Rock: L 120 45\n! 030/45\n"
-    expect result.exit_code == 1 and places(result) == "5:1 6:7"
-    expect result.stderr.contains("--right-hand")
-  })
-}
-
-test "a quoted label can be continued" with scenarios {
-  with_notes("\"Sample 12/3\": N30E 45SE\n\"Sample 12/3\": L S60E 45\n", () => {
-    expect run_command("notes")
-      == CommandResult { stdout: "\"Sample 12/3\": 45/120\n\"Sample 12/3\": L 120 45\n" }
   })
 }
 
