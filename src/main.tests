@@ -44,6 +44,27 @@ test "a flag gives its line and column, and the other lines are still converted"
   })
 }
 
+test "a flag's column counts characters, and its line keeps its tabs and control codes"
+    with scenarios {
+  with_notes("Grès 1:\tN30°E 45°NE\n45/120\u{1b}60/200\n030 45SE\n", () => {
+    result = run_command("notes")
+    expect result.stdout == "! Grès 1:\tN30°E 45°NE\n! 45/120\u{1b}60/200\n45/120\n"
+    expect result.exit_code == 1 and places(result) == "1:18 2:7"
+    expect result.stderr.starts_with("notes:1:18: a plane can't dip along its own strike")
+  })
+}
+
+test "a good line loses its mark, even if that was the writer's own" with scenarios {
+  input = "! A4: N30E 45SE\n! 45/120 L 030 45\n! 45/120  # compass near car\n!\nL 300 45\n"
+  with_notes("", () => {
+    result = run_command("", input: input)
+    expect result.exit_code == 1
+    expect result.stdout
+      == "A4: 45/120\n! 45/120 L 030 45\n45/120  # compass near car\n\nL 300 45\n"
+    expect result.stderr.starts_with("<stdin>:2:10: this lineation leaves its plane by 30°")
+  })
+}
+
 test "a file's name can't break a flag across two lines" with scenarios {
   scenarios.run(main, autostart: false, files: [("a\nb", "91/120\n")], () => {
     lines = run_command("'a\nb'").stderr.lines()
@@ -67,6 +88,13 @@ test "an empty file, a byte-order mark, CR LF and a missing last newline" with s
   with_notes("\u{feff}45/120\r\nflat", () => {
     expect run_command("notes") == CommandResult { stdout: "45/120\n00/000\n" }
     expect run_command("", input: "") == CommandResult {}
+  })
+}
+
+test "CR LF and the space around a line are dropped, even from a blank line or a comment"
+    with scenarios {
+  with_notes("\u{feff}A1: N30E 45SE\r\n\r\n  # wet  \r\nA2: 210 45NW", () => {
+    expect run_command("notes") == CommandResult { stdout: "A1: 45/120\n\n# wet\nA2: 45/300\n" }
   })
 }
 
@@ -114,6 +142,7 @@ test "a file that can't be read, or a wrong option, exits with 2" with scenarios
   with_notes("", () => {
     expect run_command("x")
       == CommandResult { exit_code: 2, stderr: "outcrop: \"x\": no such file or folder\n" }
+    expect run_command("x", input: "45/120\n") == run_command("x")
     expect run_command("--what").exit_code == 2
     expect run_command("--help").stdout.contains("usage")
   })

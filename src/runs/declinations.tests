@@ -1,6 +1,6 @@
 // Runs the command with a declination, and on notes that one has corrected.
 import server/scenarios { CommandResult, run_command }
-import ../main { not_checked, run_twice, with_notes }
+import ../main { not_checked, places, run_twice, with_notes }
 
 test "an east declination is added to each bearing, but not in labels or comments" with scenarios {
   notes = "N30E 45SE L 120 45\n210 45SE\n45/S60E\n# by the stream, 030 45SE\n"
@@ -57,6 +57,17 @@ test "a declination goes with the right-hand rule, and corrects a miss too" with
     expect result.stdout == "F1: 45/132T L 064.21T 20.7\n! L 312T 45\nL 199.79T 20.7\n! 030 45NW\n"
     expect result.exit_code == 1
     expect result.stderr.starts_with("notes:2:3: this lineation leaves its plane by 90°")
+  })
+}
+
+test "a T is read directly after a downhill bearing or a lineation's" with scenarios {
+  notes = "45/132T L 120 45\n45/120 L 132T 45\n45/132°t R 30NE\n90/007T\n45/132 T\n042T 45SE\n"
+  with_notes(notes, () => {
+    result = run_twice("--declination 12E")
+    expect result.stdout
+      == "45/132T L 132T 45\n45/132T L 132T 45\n45/132T L 064.21T 20.7\n90/007T\n"
+        + "! 45/132 T\n! 042T 45SE\n"
+    expect result.exit_code == 1 and places(result) == "5:8 6:4"
   })
 }
 

@@ -15,6 +15,32 @@ test "a measurement in a label is flagged, and the run fails" with scenarios {
   })
 }
 
+test "dates and names pass in a label, but what could be a plane doesn't" with scenarios {
+  notes = """
+    6/1/2027: N30E 45SE
+    Stop 3, 15 m: 030 45SE
+    Mud flat, bed 2: 45/120
+    N30E 45SE slicks: L 300 45
+    Flat, north end: 45/120
+    Stop 101 2: 45/120
+    """
+  stdout = """
+    6/1/2027: 45/120
+    Stop 3, 15 m: 45/120
+    Mud flat, bed 2: 45/120
+    ! N30E 45SE slicks: L 300 45
+    ! Flat, north end: 45/120
+    ! Stop 101 2: 45/120
+
+    """
+  with_notes(notes, () => {
+    result = run_command("notes")
+    expect result.stdout == stdout
+    expect result.exit_code == 1 and places(result) == "4:1 5:1 6:6"
+    expect result.stderr.contains(":6:6: this looks like a measurement")
+  })
+}
+
 test "a name with flat in it continues its plane, but only while that's in reach" with scenarios {
   notes =
     "Flat Rock: 45/120\nFlat Rock: L S60E 45\nFlat Rock: R 30NE\n\nFlat Rock: L 120 45\n030/45\n"

@@ -1,6 +1,6 @@
 // Runs the command on planes, in each notation and with or without the right-hand rule.
 import server/scenarios { CommandResult, run_command }
-import ../main { places, with_notes }
+import ../main { not_checked, places, with_notes }
 
 test "the spec's three notations give the same output" with scenarios {
   notes = "N30E 45SE\n030 45SE\n45/120\n"
@@ -56,5 +56,27 @@ test "other short bearings are read, and a date can be quoted or in a comment" w
     expect result.stdout
       == "30/045\n45/120\n45/120\n05/005\n05/030 L 030 05\nL 030 05\n\"6/1\": 45/120\n"
         + "# Date: 6/1\nL 120 45\n"
+  })
+}
+
+test "an angle is read exactly, or else flagged" with scenarios {
+  with_notes(
+    "45.0 / 120.000\n.5/360\n45/120.001\n45/360.01\nL 45/030\n030 90NE\nN91E 45S\n",
+    () => {
+      result = run_command("notes")
+      expect result.stdout
+        == "45/120\n00.5/000\n! 45/120.001\n! 45/360.01\n! L 45/030\n! 030 90NE\n! N91E 45S\n"
+      expect result.exit_code == 1 and places(result) == "3:4 4:4 5:6 6:7 7:2"
+      expect result.stderr.contains(":5:6: expected a plunge, but three digits make this a bearing")
+    },
+  )
+}
+
+test "notes that only look like measurements are read as README.md warns" with scenarios {
+  with_notes("Flat# 2: 45/120\n10:30 45SE\nGPS: 47.61, 12.33 E\n\nL 120,5\n", () => {
+    expect run_command("notes") == CommandResult {
+      stdout: "00/000  # 2: 45/120\n10: 45/120\nGPS: 12.33/137.61\n\nL 120 05\n",
+      stderr: "outcrop: 1 lineation {not_checked} (line 5)\n",
+    }
   })
 }
