@@ -1,5 +1,5 @@
-import vectors { Vec3, vec3 }
 import ./angles { Degrees }
+import ./unit_vectors { pointing }
 
 test "level and vertical lines have one form" {
   expect "{Lineation(each(30, 210), 0)}" == "L 030 00"
@@ -37,25 +37,15 @@ test "float error never adds to a miss that's exact" {
   }
 }
 
-// A unit vector, with x to the north, y to the east and z down.
-fn pointing(trend: F64, plunge: F64) -> Vec3<F64> {
-  level = plunge.to_radians().cos()
-  vec3(
-    level * trend.to_radians().cos(),
-    level * trend.to_radians().sin(),
-    plunge.to_radians().sin(),
-  )
-}
-
 // The textbook's way: the plane's pole is at right angles to its strike line and its dip line.
-fn model_miss(trend: F64, plunge: F64, dip: F64, direction: F64) -> F64 {
-  pole = pointing(direction - 90.0, 0.0).cross(pointing(direction, dip))
+fn model_miss(trend: Bearing, plunge: Acute, dip: Acute, direction: Bearing) -> F64 {
+  pole = pointing(direction - 90, 0).cross(pointing(direction, dip))
   min(pole.dot(pointing(trend, plunge)).abs(), 1.0).asin().to_degrees()
 }
 
 fn expect_model_miss(trend: Bearing, plunge: Acute, dip: Acute, direction: Bearing) {
   found = F64(Lineation(trend, plunge).miss(Plane(dip, direction)))
-  expected = model_miss(F64(trend), F64(plunge), F64(dip), F64(direction))
+  expected = model_miss(trend, plunge, dip, direction)
 
   // The model's asin is good to about a millionth of a degree.
   expect expected - 1e-5 <= found < expected + 0.01 + 1e-5

@@ -1,8 +1,12 @@
+import ./samples { decimal, quarter }
+
 // Returns the entry in the output convention, or else the flag's column and message.
 fn converted(text: Str, right_hand: Bool = false) -> Text {
   entry = parse(text, 1, right_hand) catch flag { return "{flag.column}: {flag.problem.message()}" }
   entry.written(none)
 }
+
+fn right_handed(text: Str) -> Text { converted(text, right_hand: true) }
 
 test "the spec's plane, however it's written" {
   expect converted(each("N30E 45SE", "030 45SE", "45/120")) == "45/120"
@@ -52,8 +56,6 @@ test "a form that could mean two planes isn't guessed at" {
   expect converted("30/080E").starts_with("7: dip/bearing takes no compass letters")
   expect converted("045/090") == "5: expected a dip, but three digits make this a bearing"
 }
-
-fn right_handed(text: Str) -> Text { converted(text, right_hand: true) }
 
 test "the right-hand rule is only suggested for a strike that's a number" {
   expect converted(each("030/45", "30 45")).ends_with("use --right-hand")
@@ -173,9 +175,7 @@ test "a bad rake is flagged before a later mistake" {
 }
 
 // These write the notations in their own way, in hundredths of a degree, and not with src/angles.
-fn decimal(units: Int) -> Text { "{units / 100}.{(units % 100).zero_pad(2)}" }
-
-fn azimuth_style(units: Int) -> Text { decimal(units).pad_start(6, '0') }
+fn azimuth_style(units: Int) -> Text { decimal(units, 3) }
 
 fn quadrant_style(units: Int) -> Text {
   if units <= 9000 { return "N{decimal(units)}E" }
@@ -183,8 +183,6 @@ fn quadrant_style(units: Int) -> Text {
   if units <= 27_000 { return "S{decimal(units - 18_000)}W" }
   "N{decimal(36_000 - units)}W"
 }
-
-fn quarter(units: Int) -> Str { ["NE", "SE", "SW", "NW"][units / 9000] }
 
 fn expect_notations_agree(dip: Acute, direction: Bearing) {
   plane = Plane(dip, direction)

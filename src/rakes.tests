@@ -1,4 +1,4 @@
-import vectors { Vec3, vec3 }
+import ./unit_vectors { pointing }
 
 fn raked(plane: Plane, angle: Degrees, from: CompassPoint?, right_hand: Bool = false) -> Text {
   "{lineation(plane, measure(plane, angle, from, right_hand))}"
@@ -49,12 +49,6 @@ test "float error never shows in a rake that has an exact answer" {
     expect lineation(Plane(90, 77), angle) == Lineation(347, angle)
     expect lineation(Plane(90, 77), 180 - angle) == Lineation(167, angle)
   }
-}
-
-// A unit vector, with x to the north, y to the east and z down.
-fn pointing(trend: Degrees, plunge: Degrees) -> Vec3<F64> {
-  (bearing, slope) = (F64(trend).to_radians(), F64(plunge).to_radians())
-  vec3(slope.cos() * bearing.cos(), slope.cos() * bearing.sin(), slope.sin())
 }
 
 // The model turns the strike line toward the dip line, and takes the angles of what it gets.

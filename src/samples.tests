@@ -52,7 +52,8 @@ pub type Role =
 // One token of a sample's entry.
 pub data Part { role: Role, text: Text }
 
-fn decimal(units: Int, digits: Int) -> Text {
+// An angle with both of its decimals, and at least this many digits before its point.
+pub fn decimal(units: Int, digits: Int = 1) -> Text {
   "{(units / 100).zero_pad(digits)}.{(units % 100).zero_pad(2)}"
 }
 
