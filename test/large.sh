@@ -16,6 +16,7 @@ repeat() {
   awk -v count="$1" -v text="$2" 'BEGIN { while (count--) printf "%s", text }'
 }
 
+# A flag after a million lines has the right line number.
 { repeat 1000000 'Stop 1: N30E 45SE L S60E 45 # wet\n'; echo 'N30E 45NE'; } > in
 { repeat 1000000 'Stop 1: 45/120 L 120 45  # wet\n'; echo '! N30E 45NE'; } > expected
 expect_run 1 'outcrop: 1 line flagged'
@@ -34,6 +35,11 @@ grep -q '^in:1:1799997: ' err
 expect_run 1 'outcrop: 1 line flagged'
 grep -q '^in:1:1600001: this looks like a measurement' err
 
+# A number can have any count of zeros after its two decimals.
+{ printf '45/120.'; repeat 1000000 '0000000000'; echo; } > in
+echo '45/120' > expected
+expect_run 0 ''
+
 # A plane reaches any distance, and its label mustn't be copied for each line that continues it.
 { repeat 1000000 'long name '; echo ': 45/120'; repeat 500000 'L 120 45\n# wet\n'; } > reached
 { cat reached; echo 'L 300 45'; } > in
@@ -41,16 +47,13 @@ grep -q '^in:1:1600001: this looks like a measurement' err
 expect_run 1 'outcrop: 1 line flagged'
 grep -q '^in:1000002:1: .* by 90°.* (the plane is on line 1)$' err
 
-{ printf '45/120.'; repeat 1000000 '0000000000'; echo; } > in
-echo '45/120' > expected
-expect_run 0 ''
-
 # Nor may a rake copy the label of the plane that it continues.
 options=--right-hand
 { repeat 1000000 'long name '; echo ': 030/45'; repeat 1000000 'R 150\n'; } > in
 { repeat 1000000 'long name '; echo ': 45/120'; repeat 1000000 'L 187.79 20.7\n'; } > expected
 expect_run 0 ''
 
+# One line can hold any number of rakes.
 { printf '030/45'; repeat 200000 ' R 30'; echo; } > in
 { printf '45/120'; repeat 200000 ' L 052.21 20.7'; echo; } > expected
 expect_run 0 ''
@@ -75,6 +78,7 @@ expect_run 0 ''
 cp expected in
 expect_run 0 ''
 
+# One line can mix any number of compass bearings and true ones.
 { printf '45/120'; repeat 200000 ' L 120 45 L 132T 45'; echo; } > in
 { printf '45/132T'; repeat 400000 ' L 132T 45'; echo; } > expected
 expect_run 0 ''
