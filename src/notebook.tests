@@ -4,9 +4,9 @@ import ./flags { Problem }
 import ./planes { Plane }
 import ./samples { Role, Sample }
 
-// Returns the rewritten line, and then the column of each flag.
-fn outcome(line: [u8], tolerance: Acute = 5) -> Text {
-  rewritten = rewrite(line, tolerance)
+// Returns the rewritten line, and then the column of each flag. `east` is the declination.
+fn outcome(line: [u8], tolerance: Acute = 5, east: Offset? = none) -> Text {
+  rewritten = rewrite(line, tolerance, declination: east.map(angle => Declination { east: angle }))
   rewritten.text.utf8_lossy() + rewritten.flags.map(flag => " @{flag.column}").join("")
 }
 
@@ -224,46 +224,40 @@ test "a comment keeps a plane in reach, unless it's flagged, and a blank line do
   expect rewrite(each("", " \t", "!", "\u{a0}", "# \u{1b}", "A1:", "L 120"), 5).effect == :ends
 }
 
-// Like `outcome`, with a declination of this many degrees east.
-fn corrected(line: Str, east: Offset) -> Text {
-  rewritten = rewrite(line, 5, declination: Declination { east })
-  rewritten.text.utf8_lossy() + rewritten.flags.map(flag => " @{flag.column}").join("")
-}
-
 test "each bearing is corrected and marked, even by 0° or on a line with a miss" {
-  expect corrected("N30E 45SE L 120 45 R 30NE", 12) == "45/132T L 132T 45 L 064.21T 20.7"
-  expect corrected("12.25/002.01", -3.5) == "12.25/358.51T"
-  expect corrected("45/360 L 0 45", 0) == "45/000T L 000T 45"
-  expect corrected("45/120 L 300 45", 12) == "! 45/132T L 312T 45 @8"
+  expect outcome("N30E 45SE L 120 45 R 30NE", east: 12) == "45/132T L 132T 45 L 064.21T 20.7"
+  expect outcome("12.25/002.01", east: -3.5) == "12.25/358.51T"
+  expect outcome("45/360 L 0 45", east: 0) == "45/000T L 000T 45"
+  expect outcome("45/120 L 300 45", east: 12) == "! 45/132T L 312T 45 @8"
 }
 
 test "a vertical plane or a level line gets its corrected bearing that's below 180" {
-  expect corrected(each("90/175 L 085 0", "90/355 L 265 0"), 12) == "90/007T L 097T 00"
-  expect corrected(each("90/095 L 005 0", "90/275 L 185 0"), -12) == "90/083T L 173T 00"
-  expect corrected("90/168", 12) == "90/000T"
+  expect outcome(each("90/175 L 085 0", "90/355 L 265 0"), east: 12) == "90/007T L 097T 00"
+  expect outcome(each("90/095 L 005 0", "90/275 L 185 0"), east: -12) == "90/083T L 173T 00"
+  expect outcome("90/168", east: 12) == "90/000T"
 }
 
 test "a flat plane and a vertical line have no bearing to correct" {
-  expect corrected(each("flat", "00/120", "030 0"), 12) == "00/000"
-  expect corrected(each("L 123 90", "L 000 90"), 12) == "L 000 90"
+  expect outcome(each("flat", "00/120", "030 0"), east: 12) == "00/000"
+  expect outcome(each("L 123 90", "L 000 90"), east: 12) == "L 000 90"
 }
 
 test "labels, comments and lines that can't be read aren't corrected" {
-  expect corrected("Stop 030: 30/350 # was 30/350", 12) == "Stop 030: 30/002T  # was 30/350"
-  expect corrected("45/120 L 120 45 R 30", 12) == "! 45/120 L 120 45 R 30 @17"
+  expect outcome("Stop 030: 30/350 # was 30/350", east: 12) == "Stop 030: 30/002T  # was 30/350"
+  expect outcome("45/120 L 120 45 R 30", east: 12) == "! 45/120 L 120 45 R 30 @17"
 }
 
 test "a bearing with a T isn't corrected again, whatever the declination" {
   line = each("45/132T L 132T 45", "90/007T L 097T 00 L 000 90", "00/000 L 179.99T 00")
-  expect corrected(line, each(12, 0, -3.5, 180)) == line
-  expect corrected("45/132°t, L 132.00T/45", 12) == "45/132T L 132T 45"
+  expect outcome(line, east: each(12, 0, -3.5, 180)) == line
+  expect outcome("45/132°t, L 132.00T/45", east: 12) == "45/132T L 132T 45"
 }
 
 test "true bearings can be mixed with compass bearings and letters" {
-  expect corrected(each("45/132T L 120 45", "45/120 L 132T 45"), 12) == "45/132T L 132T 45"
-  expect corrected("45/120 L 120T 45", 90) == "! 45/210T L 120T 45 @8"
-  expect corrected("45/170T R 30N", 20) == "45/170T L 102.21T 20.7"
-  expect corrected("45/120T R 30E", 20) == "! 45/120T R 30E @13"
+  expect outcome(each("45/132T L 120 45", "45/120 L 132T 45"), east: 12) == "45/132T L 132T 45"
+  expect outcome("45/120 L 120T 45", east: 90) == "! 45/210T L 120T 45 @8"
+  expect outcome("45/170T R 30N", east: 20) == "45/170T L 102.21T 20.7"
+  expect outcome("45/120T R 30E", east: 20) == "! 45/120T R 30E @13"
 }
 
 test "a T is only read where the output has one" {
@@ -278,21 +272,25 @@ test "a T is only read where the output has one" {
     ("45/120 R 90T", 12),
     ("45/360.01T", 4),
   )
-  expect corrected(line, 12) == "! {line} @{column}"
+  expect outcome(line, east: 12) == "! {line} @{column}"
 
   // The option wouldn't help, so it isn't suggested.
   expect rewrite(line, 5).flags == rewrite(line, 5, declination: Declination { east: 12 }).flags
 }
 
-test "a T isn't read without a declination" {
-  expect outcome("45/132T") == "! 45/132T @7"
-  expect outcome("45/120 L 132T 45") == "! 45/120 L 132T 45 @13"
-}
-
 test "a T that a declination would read is flagged for the lack of one" {
-  (line, column) = each(("45/132T", 7), ("45/132°t x", 8), ("L 5T/45", 4), ("flat, L 1.5T", 12))
-  expect rewrite(line, 5, right_hand: each(false, true)).flags
-    == [Flag { column, problem: :true_without_declination }]
+  (line, column) = each(
+    ("45/132T", 7),
+    ("45/120 L 132T 45", 13),
+    ("45/132°t x", 8),
+    ("L 5T/45", 4),
+    ("flat, L 1.5T", 12),
+  )
+  expect rewrite(line, 5, right_hand: each(false, true)) == Rewritten {
+    text: concat(["! ", line]),
+    flags: [Flag { column, problem: :true_without_declination }],
+    effect: :ends,
+  }
 }
 
 // Pieces of lines, since random bytes hardly ever parse.
