@@ -10,6 +10,8 @@ fn outcome(line: [u8], tolerance: Acute = 5, east: Offset? = none) -> Text {
   rewritten.text.utf8_lossy() + rewritten.flags.map(flag => " @{flag.column}").join("")
 }
 
+// Marks, blank lines and plain text
+
 test "a blank line stays blank" { expect outcome(each("", " \t")) == "" }
 
 test "a flagged line is marked, and otherwise left as it was" {
@@ -22,6 +24,20 @@ test "a mark stays until the entry is mended, and counts toward the column" {
   expect outcome("! N30E 45SE") == "45/120"
 }
 
+test "bytes that aren't plain text are flagged, and kept" {
+  not_utf8: List<u8> = [0xb0]
+  line = concat(["030° 45", not_utf8, "SE"])
+  expect rewrite(line, 5) == Rewritten {
+    text: concat(["! ", line]),
+    flags: [Flag { column: 8, problem: :not_utf8 }],
+    effect: :ends,
+  }
+
+  expect rewrite("030\r45SE", 5).flags == [Flag { column: 4, problem: :control_character }]
+}
+
+// Misses, and the plane in reach
+
 test "a miss of exactly the tolerance passes, and any more is flagged" {
   expect outcome("45/120 L 120 50") == "45/120 L 120 50"
   expect outcome("45/120 L 120 50.01") == "! 45/120 L 120 50.01 @8"
@@ -33,6 +49,35 @@ test "each lineation that misses is flagged, and is converted but not moved" {
   expect outcome("N30E 45SE L N30E 45 L S60E 45 L N60W 10")
     == "! 45/120 L 030 45 L 120 45 L 300 10 @11 @31"
 }
+
+test "only the very label of the plane's line continues it, or none" {
+  above = PlaneAbove { plane: Plane(45, 120), label: "A1:", line_number: 7 }
+  expect rewrite(each("A1: L 300 45", "    L 300 45", "!A1:L 300 45"), 5, above).flags
+    == [Flag { column: 5, problem: :leaves_plane(90, 5, 7) }]
+
+  other = "{each("a1:", "A1 :", "A:", "A11:", ":", `"A1":`)} L 300 45"
+  expect rewrite(other, 5, above) == Rewritten { text: other.bytes, unchecked: 1, effect: :ends }
+}
+
+test "a rake is measured in its own line's plane, or else in the one that it continues" {
+  above = PlaneAbove { plane: Plane(45, 120), label: "A1:", line_number: 7 }
+  label = each("", "A1: ")
+  expect rewrite("{label}R 30NE", 5, above)
+    == Rewritten { text: "{label}L 052.21 20.7".into_bytes(), replaces_rake: true, effect: :keeps }
+  expect rewrite("{label}60/200 R 90", 5, above).text == "{label}60/200 L 200 60".bytes
+  expect rewrite("A2: L S60E 45 R 90", 5, above) == Rewritten {
+    text: "! A2: L S60E 45 R 90".bytes,
+    flags: [Flag { column: 15, problem: :rake_without_plane }],
+    effect: :ends,
+  }
+}
+
+test "a comment keeps a plane in reach, unless it's flagged, and a blank line doesn't" {
+  expect rewrite(each("#", " # 60/200", "! # wet", "\u{a0}# wet"), 5).effect == :keeps
+  expect rewrite(each("", " \t", "!", "\u{a0}", "# \u{1b}", "A1:", "L 120"), 5).effect == :ends
+}
+
+// Where a label ends and a comment starts
 
 test "labels and comments are kept" {
   expect outcome("Stop 3:N30E 45SE#wet at 10") == "Stop 3: 45/120  #wet at 10"
@@ -95,6 +140,8 @@ test "a mistake before such a comment is flagged in its place" {
   expect outcome("{entry} #A2: 60/200") == "! {entry} #A2: 60/200 @{column}"
 }
 
+// Quoted labels
+
 test "a quoted label is copied, and never searched" {
   label = each(`"Sample 12/3":`, `"flat":`, `"":`, `"# x":`, `"a: N30E 45NE":`)
   expect outcome("{each("", " \t", "! ")}{label}L S60E 45") == "{label} L 120 45"
@@ -138,6 +185,8 @@ test "any name can be quoted, even a whole line of notes" (name: Sample, drawn: 
     == "{label} {sample.converted()}"
 }
 
+// Measurements in labels
+
 test "a label can't hide a measurement or stand in for one" {
   expect outcome("N30E 45NE, cleavage: 45/120") == "! N30E 45NE, cleavage: 45/120 @1"
   expect outcome("N30E 45SE slicks: L 300 45") == "! N30E 45SE slicks: L 300 45 @1"
@@ -146,12 +195,6 @@ test "a label can't hide a measurement or stand in for one" {
   expect outcome("Stop 3:") == "! Stop 3: @8"
   expect outcome("a: N30E 45NE b: 45/120") == "! a: N30E 45NE b: 45/120 @11"
   expect outcome("a: N30E   # dip?") == "! a: N30E   # dip? @8"
-}
-
-test "the right-hand rule doesn't widen the search in labels" {
-  line = "30 45 slicks: L 300 45"
-  expect rewrite(line, 5, right_hand: each(false, true))
-    == Rewritten { text: line.bytes, unchecked: 1, effect: :ends }
 }
 
 test "a slash or a point beside a measurement doesn't hide it in a label" {
@@ -178,15 +221,6 @@ test "the start or the end of an accented word isn't taken for shorthand" {
     == [Flag { column: 8, problem: :unexpected(:compass_point, "sédiment") }]
 }
 
-test "only the very label of the plane's line continues it, or none" {
-  above = PlaneAbove { plane: Plane(45, 120), label: "A1:", line_number: 7 }
-  expect rewrite(each("A1: L 300 45", "    L 300 45", "!A1:L 300 45"), 5, above).flags
-    == [Flag { column: 5, problem: :leaves_plane(90, 5, 7) }]
-
-  other = "{each("a1:", "A1 :", "A:", "A11:", ":", `"A1":`)} L 300 45"
-  expect rewrite(other, 5, above) == Rewritten { text: other.bytes, unchecked: 1, effect: :ends }
-}
-
 test "a label is searched unless it exactly repeats that of the plane in reach" {
   above = PlaneAbove { plane: Plane(45, 120), label: "Flat Rock:", line_number: 1 }
   expect rewrite("Flat Rock: L S60E 45", 5, above)
@@ -200,29 +234,19 @@ test "a label is searched unless it exactly repeats that of the plane in reach" 
     == [in_label]
 }
 
-test "a rake is measured in its own line's plane, or else in the one that it continues" {
-  above = PlaneAbove { plane: Plane(45, 120), label: "A1:", line_number: 7 }
-  label = each("", "A1: ")
-  expect rewrite("{label}R 30NE", 5, above)
-    == Rewritten { text: "{label}L 052.21 20.7".into_bytes(), replaces_rake: true, effect: :keeps }
-  expect rewrite("{label}60/200 R 90", 5, above).text == "{label}60/200 L 200 60".bytes
-  expect rewrite("A2: L S60E 45 R 90", 5, above) == Rewritten {
-    text: "! A2: L S60E 45 R 90".bytes,
-    flags: [Flag { column: 15, problem: :rake_without_plane }],
-    effect: :ends,
-  }
-}
-
 test "a label isn't searched for rakes, but is for a flat plane that they might be on" {
   label = each("R30:", "R 30NE:", "pitch 2, rake 90:")
   expect outcome("{label} 45/120 R 90") == "{label} 45/120 L 120 45"
   expect rewrite("bed flat: R 90", 5).flags == [Flag { column: 5, problem: :measurement_in_label }]
 }
 
-test "a comment keeps a plane in reach, unless it's flagged, and a blank line doesn't" {
-  expect rewrite(each("#", " # 60/200", "! # wet", "\u{a0}# wet"), 5).effect == :keeps
-  expect rewrite(each("", " \t", "!", "\u{a0}", "# \u{1b}", "A1:", "L 120"), 5).effect == :ends
+test "the right-hand rule doesn't widen the search in labels" {
+  line = "30 45 slicks: L 300 45"
+  expect rewrite(line, 5, right_hand: each(false, true))
+    == Rewritten { text: line.bytes, unchecked: 1, effect: :ends }
 }
+
+// Declinations
 
 test "each bearing is corrected and marked, even by 0° or on a line with a miss" {
   expect outcome("N30E 45SE L 120 45 R 30NE", east: 12) == "45/132T L 132T 45 L 064.21T 20.7"
@@ -293,6 +317,8 @@ test "a T that a declination would read is flagged for the lack of one" {
   }
 }
 
+// Drawn lines
+
 // Pieces of lines, since random bytes hardly ever parse.
 table Piece    | text: Str {
   plane        | "N30E 45SE"
@@ -324,18 +350,6 @@ test "a second run changes nothing, and flags the same problems" (
     expect second.text == first.text and second.effect == first.effect
     expect second.flags.map(flag => flag.problem) == first.flags.map(flag => flag.problem)
   }
-}
-
-test "bytes that aren't plain text are flagged, and kept" {
-  not_utf8: List<u8> = [0xb0]
-  line = concat(["030° 45", not_utf8, "SE"])
-  expect rewrite(line, 5) == Rewritten {
-    text: concat(["! ", line]),
-    flags: [Flag { column: 8, problem: :not_utf8 }],
-    effect: :ends,
-  }
-
-  expect rewrite("030\r45SE", 5).flags == [Flag { column: 4, problem: :control_character }]
 }
 
 test "any bytes give a line that's marked just when it's flagged" (line: List<u8>) {
