@@ -1,10 +1,10 @@
 // Finds a comment that could be a station and its measurement, as "#A2: 60/200" could. As a
 // comment, that would go unchecked, and leave the plane of the station above in reach.
 import unicode
-import ./declinations { Declination }
 import ./flags { Flag }
 import ./grammar
 import ./notation
+import ./options { Options }
 import ./planes { Plane }
 import ./tokens { Token, Tokens }
 
@@ -47,8 +47,8 @@ pub fn check(comment: Str, column: Int) {
 
   // What passes has no measurement after its colon, with any options and below any plane.
   claim if succeeds and starts_name(comment) and comment.cut(':').1 is some(rest) {
-    every plane: Plane?, right_hand: Bool, declination: Declination? {
-      not grammar.has_measurement(Tokens(rest, 1), plane, right_hand, declination)
+    every options: Options, plane: Plane? {
+      not grammar.has_measurement(Tokens(rest, 1), options, plane)
     }
   }
 
@@ -58,10 +58,10 @@ pub fn check(comment: Str, column: Int) {
   if not starts_name(comment) { return }
   rest = comment.cut(':').1 else return
   if may_measure(rest) { fail Flag { column, problem: :measurement_in_comment } }
-  prove every plane: Plane?, right_hand: Bool, declination: Declination? {
-    not grammar.has_measurement(Tokens(rest, 1), plane, right_hand, declination)
+  prove every options: Options, plane: Plane? {
+    not grammar.has_measurement(Tokens(rest, 1), options, plane)
   } by {
-    measurement_has_clue(Tokens(rest, 1), plane, right_hand, declination)
+    measurement_has_clue(Tokens(rest, 1), options, plane)
   }
 }
 
@@ -84,18 +84,13 @@ proof fn angle_is_clue(token: Token) {
   }
 }
 
-proof fn measurement_has_clue(
-  input: Tokens,
-  plane: Plane?,
-  right_hand: Bool,
-  declination: Declination?,
-) {
+proof fn measurement_has_clue(input: Tokens, options: Options, plane: Plane?) {
   decreases input.left()
-  claim if grammar.has_measurement(input, plane, right_hand, declination) { has_clue(input) }
+  claim if grammar.has_measurement(input, options, plane) { has_clue(input) }
 
   if input.current.kind is :end { return }
   angle_is_clue(input.current)
   angle_is_clue(input.rest().current)
   angle_is_clue(input.rest().rest().current)
-  measurement_has_clue(input.rest(), plane, right_hand, declination)
+  measurement_has_clue(input.rest(), options, plane)
 }

@@ -8,6 +8,7 @@ import ./declinations { Declination }
 import ./entries { Noted }
 import ./flags { Flag }
 import ./lineations { Lineation }
+import ./options { Options }
 import ./planes { Plane, runs_along }
 import ./rakes
 import ./tokens { Token, Tokens }
@@ -135,17 +136,13 @@ pub spec fn strike_first_at(input: Tokens, right_hand: Bool) -> (Plane, Tokens)?
   (Plane(dip, nearer), rest.rest())
 }
 
-pub spec fn plane_at(
-  input: Tokens,
-  right_hand: Bool,
-  declination: Declination?,
-) -> (Plane, Tokens)? {
+pub spec fn plane_at(input: Tokens, options: Options) -> (Plane, Tokens)? {
   if is_flat(input.current) { return (Plane(0, 0), input.rest()) }
   if is_either_way(input) { return none }
   if is_dip_first(input) {
-    dip_first_at(input, declination)
+    dip_first_at(input, options.declination)
   } else {
-    strike_first_at(input, right_hand)
+    strike_first_at(input, options.right_hand)
   }
 }
 
@@ -160,7 +157,7 @@ pub spec fn along_strike_at(input: Tokens) -> Flag? {
 
 // The 30NE of R 30NE, as an angle from 0 to 180 from the end at the downhill bearing minus 90°.
 // This doesn't call rakes.measure.
-pub spec fn rake_at(input: Tokens, plane: Plane, right_hand: Bool) -> (Degrees, Tokens)? {
+pub spec fn rake_at(input: Tokens, right_hand: Bool, plane: Plane) -> (Degrees, Tokens)? {
   angle = try angle_of(input.current)
   rest = input.rest()
   if plane.dip == 0 or angle < 0 { return none }
@@ -177,95 +174,83 @@ pub spec fn rake_at(input: Tokens, plane: Plane, right_hand: Bool) -> (Degrees, 
 }
 
 // `plane` is the one that a rake here would be measured in.
-pub spec fn lineation_at(
-  input: Tokens,
-  plane: Plane?,
-  right_hand: Bool,
-  declination: Declination?,
-) -> (Noted, Tokens)? {
+pub spec fn lineation_at(input: Tokens, options: Options, plane: Plane?) -> (Noted, Tokens)? {
   claim if result is some((_, rest)) { rest.left() < input.left() }
 
   if is_rake(input.current) {
     surface = try plane
-    (angle, rest) = try rake_at(input.rest(), surface, right_hand)
+    (angle, rest) = try rake_at(input.rest(), options.right_hand, surface)
     lineation = rakes.lineation(surface, try rakes.Rake.of(if angle == 180 { 0 } else { angle }))
     return (Noted { lineation, column: input.current.column, is_rake: true }, rest)
   }
 
   if not input.current.spells("L") { return none }
-  (trend, rest) = try direction_at(input.rest(), declination)
+  (trend, rest) = try direction_at(input.rest(), options.declination)
   slope = past_separator(rest)
   plunge = try slope_of(slope.current)
   (Noted { lineation: Lineation(trend, plunge), column: input.current.column }, slope.rest())
 }
 
 // All the lineations from here to the end, or none if there's anything else among them.
-pub spec fn lineations_from(
-  input: Tokens,
-  plane: Plane?,
-  right_hand: Bool,
-  declination: Declination?,
-) -> [Noted]? {
+pub spec fn lineations_from(input: Tokens, options: Options, plane: Plane?) -> [Noted]? {
   decreases input.left()
 
   if input.current.kind is :end { return [] }
   start = if input.current.spells(",") { input.rest() } else { input }
-  (noted, rest) = try lineation_at(start, plane, right_hand, declination)
-  [noted] + try lineations_from(rest, plane, right_hand, declination)
+  (noted, rest) = try lineation_at(start, options, plane)
+  [noted] + try lineations_from(rest, options, plane)
 }
 
-pub spec fn entry_of(
-  input: Tokens,
-  right_hand: Bool,
-  above: Plane?,
-  declination: Declination?,
-) -> (Plane?, [Noted])? {
+// `continued` is the plane that the lineations are on if the entry has none of its own.
+pub spec fn entry_of(input: Tokens, options: Options, continued: Plane?) -> (Plane?, [Noted])? {
   if is_lineation(input.current) {
-    return (none, try lineations_from(input, above, right_hand, declination))
+    return (none, try lineations_from(input, options, continued))
   }
 
-  (plane, rest) = try plane_at(input, right_hand, declination)
-  (some(plane), try lineations_from(rest, plane, right_hand, declination))
+  (plane, rest) = try plane_at(input, options)
+  (some(plane), try lineations_from(rest, options, plane))
 }
 
 // Whether a plane or a lineation is written anywhere from here to the end.
-pub spec fn has_measurement(
-  input: Tokens,
-  plane: Plane?,
-  right_hand: Bool,
-  declination: Declination?,
-) -> Bool {
+pub spec fn has_measurement(input: Tokens, options: Options, plane: Plane?) -> Bool {
   decreases input.left()
 
   if input.current.kind is :end { return false }
-  plane_at(input, right_hand, declination) is not none
-    or lineation_at(input, plane, right_hand, declination) is not none
-    or has_measurement(input.rest(), plane, right_hand, declination)
+  plane_at(input, options) is not none
+    or lineation_at(input, options, plane) is not none
+    or has_measurement(input.rest(), options, plane)
+}
+
+spec fn with_rule(options: Options) -> Options { Options { ..options, right_hand: true } }
+spec fn without_rule(options: Options) -> Options { Options { ..options, right_hand: false } }
+
+pub spec fn without_declination(options: Options) -> Options {
+  Options { ..options, declination: none }
 }
 
 // An entry that's read both with and without the right-hand rule means the same in both.
-pub proof fn rule_changes_no_meaning(input: Tokens, above: Plane?, declination: Declination?) {
-  claim if entry_of(input, false, above, declination) is some(plain)
-      and entry_of(input, true, above, declination) is some(ruled) {
+pub proof fn rule_changes_no_meaning(input: Tokens, options: Options, continued: Plane?) {
+  claim if entry_of(input, without_rule(options), continued) is some(plain)
+      and entry_of(input, with_rule(options), continued) is some(ruled) {
     plain == ruled
   }
 
   // The lineations either continue the plane above, or follow the entry's own.
-  rule_changes_no_lineation(input, above, declination)
-  if plane_at(input, false, declination) is some((plane, rest)) {
-    rule_changes_no_lineation(rest, plane, declination)
+  rule_changes_no_lineation(input, options, continued)
+  if plane_at(input, without_rule(options)) is some((plane, rest)) {
+    rule_changes_no_lineation(rest, options, plane)
   }
 }
 
-proof fn rule_changes_no_lineation(input: Tokens, plane: Plane?, declination: Declination?) {
+proof fn rule_changes_no_lineation(input: Tokens, options: Options, plane: Plane?) {
   decreases input.left()
-  claim if lineations_from(input, plane, false, declination) is some(plain) {
-    lineations_from(input, plane, true, declination) == plain
+  claim if lineations_from(input, without_rule(options), plane) is some(plain) {
+    lineations_from(input, with_rule(options), plane) == plain
   }
 
   start = if input.current.spells(",") { input.rest() } else { input }
-  if lineation_at(start, plane, false, declination) is some((_, rest)) {
-    rule_changes_no_lineation(rest, plane, declination)
+  if lineation_at(start, without_rule(options), plane) is some((_, rest)) {
+    rule_changes_no_lineation(rest, options, plane)
   }
 }
 
@@ -278,51 +263,41 @@ pub spec fn has_true_bearing(input: Tokens) -> Bool {
 
 // An entry that's read without a declination means the same with one. One that isn't read without
 // isn't read with it either, unless it has a T.
-pub proof fn declination_changes_no_meaning(
-  input: Tokens,
-  right_hand: Bool,
-  above: Plane?,
-  declination: Declination,
-) {
-  spec plain = entry_of(input, right_hand, above, none)
+pub proof fn declination_changes_no_meaning(input: Tokens, options: Options, continued: Plane?) {
+  spec plain = entry_of(input, without_declination(options), continued)
   claim if plain is not none or not has_true_bearing(input) {
-    entry_of(input, right_hand, above, declination) == plain
+    entry_of(input, options, continued) == plain
   }
 
-  declination_changes_no_plane(input, right_hand, declination)
+  declination_changes_no_plane(input, options)
 
   // The lineations either continue the plane above, or follow the entry's own.
-  declination_changes_no_lineation(input, above, right_hand, declination)
-  if plane_at(input, right_hand, none) is some((plane, rest)) {
+  declination_changes_no_lineation(input, options, continued)
+  if plane_at(input, without_declination(options)) is some((plane, rest)) {
     // The prover can find this step by itself, but it's half of the argument.
-    declination_changes_no_lineation(rest, plane, right_hand, declination)
+    declination_changes_no_lineation(rest, options, plane)
   }
 }
 
-proof fn declination_changes_no_lineation(
-  input: Tokens,
-  plane: Plane?,
-  right_hand: Bool,
-  declination: Declination,
-) {
+proof fn declination_changes_no_lineation(input: Tokens, options: Options, plane: Plane?) {
   decreases input.left()
 
-  spec plain = lineations_from(input, plane, right_hand, none)
+  spec plain = lineations_from(input, without_declination(options), plane)
   claim if plain is not none or not has_true_bearing(input) {
-    lineations_from(input, plane, right_hand, declination) == plain
+    lineations_from(input, options, plane) == plain
   }
 
   start = if input.current.spells(",") { input.rest() } else { input }
-  declination_changes_no_next_lineation(start, plane, right_hand, declination)
-  if lineation_at(start, plane, right_hand, none) is some((_, rest)) {
-    declination_changes_no_lineation(rest, plane, right_hand, declination)
+  declination_changes_no_next_lineation(start, options, plane)
+  if lineation_at(start, without_declination(options), plane) is some((_, rest)) {
+    declination_changes_no_lineation(rest, options, plane)
   }
 }
 
-proof fn declination_changes_no_plane(input: Tokens, right_hand: Bool, declination: Declination) {
-  spec plain = plane_at(input, right_hand, none)
+proof fn declination_changes_no_plane(input: Tokens, options: Options) {
+  spec plain = plane_at(input, without_declination(options))
   claim if plain is not none or not has_true_bearing(input) {
-    identical(plane_at(input, right_hand, declination), plain)
+    identical(plane_at(input, options), plain)
   }
 
   claim if plain is some((_, rest)) and has_true_bearing(rest) { has_true_bearing(input) }
@@ -337,15 +312,10 @@ proof fn declination_changes_no_plane(input: Tokens, right_hand: Bool, declinati
   }
 }
 
-proof fn declination_changes_no_next_lineation(
-  input: Tokens,
-  plane: Plane?,
-  right_hand: Bool,
-  declination: Declination,
-) {
-  spec plain = lineation_at(input, plane, right_hand, none)
+proof fn declination_changes_no_next_lineation(input: Tokens, options: Options, plane: Plane?) {
+  spec plain = lineation_at(input, without_declination(options), plane)
   claim if plain is not none or not has_true_bearing(input) {
-    identical(lineation_at(input, plane, right_hand, declination), plain)
+    identical(lineation_at(input, options, plane), plain)
   }
 
   claim if plain is some((_, rest)) and has_true_bearing(rest) { has_true_bearing(input) }

@@ -8,20 +8,25 @@ import ./angles { Acute }
 import ./declinations { Declination }
 import ./flags { Flag }
 import ./notebook
+import ./options { Options, default_tolerance }
 import ./reach { PlaneAbove }
 import ./unchecked { Unchecked }
 
 // Rewrites geologists' notes on planes and lineations in one convention, and flags impossible ones.
-data Options {
+data Arguments {
   file: cli.FileOrDash?,  // the notes, or else standard input
-  tolerance: Acute = 5,   // how far a lineation may leave its plane
-  right_hand: Bool,       // a plane dips toward its strike plus 90°, as 030/45 does toward 120
+  tolerance: Acute = default_tolerance,  // how far a lineation may leave its plane
+  right_hand: Bool,  // a plane dips toward its strike plus 90°, as 030/45 does toward 120
   // correct bearings to true north: 12E adds 12°, and 3.5W takes 3.5° off
   declination: Declination?,
 }
 
-Options is cli.Cli {
+Arguments is cli.Cli {
   file as "FILE", tolerance as "-t --tolerance DEGREES", declination as "--declination DEGREES"
+}
+
+fn Arguments.options(self) -> Options {
+  Options { tolerance: @tolerance, right_hand: @right_hand, declination: @declination }
 }
 
 data Tally {
@@ -73,7 +78,7 @@ spec fn has_replaced_rake() -> Bool {
   any notebook.rewrite returned rewritten { rewritten.replaces_rake }
 }
 
-fn convert_lines(options: Options, add: fn([u8]) fails io.Error) -> Tally {
+fn convert_lines(file: cli.FileOrDash?, options: Options, add: fn([u8]) fails io.Error) -> Tally {
   // Each line is rewritten, written and reported once, in that order and under its own number.
   claim before write_line(text, _) {
     write_line.calls.size + 1 == notebook.rewrite.calls.size
@@ -97,25 +102,24 @@ fn convert_lines(options: Options, add: fn([u8]) fails io.Error) -> Tally {
   claim if succeeds { result.replaced_rake == has_replaced_rake() }
 
   // The first line has no plane in reach, and each other has just what the line before it left.
-  claim before notebook.rewrite(_, _, given, _, _) {
+  claim before notebook.rewrite(above: given) {
     if notebook.rewrite.calls.size == 0 {
       given is none
     } else {
-      last notebook.rewrite(_, _, earlier, _, _) returned latest
+      last notebook.rewrite(above: earlier) returned latest
         and given == reach.after_line(earlier, latest.effect, notebook.rewrite.calls.size)
     }
   }
 
-  name = source_name(options.file)
+  name = source_name(file)
   var tally = Tally {}, above: PlaneAbove? = none
-  io.reader_or_stdin(options.file?.path()).each_line(line => {
+  io.reader_or_stdin(file?.path()).each_line(line => {
     claim if succeeds {
-      any notebook.rewrite(given, _, _, _, _) returned _ { given == line }
+      any notebook.rewrite(line: given) returned _ { given == line }
     }
 
     tally.lines += 1
-    rewritten =
-      notebook.rewrite(line, options.tolerance, above, options.right_hand, options.declination)
+    rewritten = notebook.rewrite(line, options, above)
 
     // A second run drops a byte-order mark from the start, and that mustn't be part of a label.
     if tally.lines == 1 and rewritten.text.starts_with(byte_order_mark) { add(byte_order_mark) }
@@ -130,9 +134,12 @@ fn convert_lines(options: Options, add: fn([u8]) fails io.Error) -> Tally {
   tally
 }
 
-fn convert_notes(options: Options) -> Tally {
+fn convert_notes(arguments: Arguments) -> Tally {
   var tally = Tally {}
-  io.with_stdout(add => { tally = convert_lines(options, add) })
+  io.with_stdout(add => {
+    tally = convert_lines(arguments.file, arguments.options(), add)
+  })
+
   tally
 }
 
@@ -145,7 +152,7 @@ fn main() -> u8 {
 
   // Nor does one that couldn't read to the end of the notes, or lost some of its output.
   claim result == 2
-    or cli.read<Options> failed
+    or cli.read<Arguments> failed
     or (io.Reader.each_line returned _ and io.with_stdout returned _)
 
   // A run that leaves something to mend, and has replaced a rake, ends with the warning.
@@ -154,16 +161,16 @@ fn main() -> u8 {
 
   // Every line is held to the tolerance that the user gave, and to the right-hand rule just if
   // they declared it. It's corrected by just the declination that they gave, if any.
-  claim before notebook.rewrite(_, tolerance, _, right_hand, declination) {
-    any cli.read<Options>(_, _, _, _, _) returned given {
-      tolerance == given.tolerance
-        and right_hand == given.right_hand
-        and declination == given.declination
+  claim before notebook.rewrite(options: used) {
+    any cli.read<Arguments> returned given {
+      used.tolerance == given.tolerance
+        and used.right_hand == given.right_hand
+        and used.declination == given.declination
     }
   }
 
-  options = cli.read<Options>("outcrop") catch e { return cli.report(e) }
-  tally = convert_notes(options) catch e { return io.report(2, "outcrop: {e}") }
+  arguments = cli.read<Arguments>("outcrop") catch e { return cli.report(e) }
+  tally = convert_notes(arguments) catch e { return io.report(2, "outcrop: {e}") }
   if tally.unchecked.message() is some(message) { io.print_error("outcrop: {message}") }
   if tally.flagged == 0 { return 0 }
   io.print_error("outcrop: {tally.flagged.with_noun("line", "lines")} flagged")

@@ -7,14 +7,15 @@
 //   bearing   = number | ("N" | "S") number ("E" | "W")
 //
 // Before a slash, one or two digits are a dip, and three are a strike. A plane can't have just one
-// or two on both sides. `right_hand` is whether the user declared the right-hand rule.
-// A T is only read if there's a `declination`, and every bearing that's returned is magnetic.
+// or two on both sides. A T is only read if the options have a declination, and every bearing
+// that's returned is magnetic.
 import ./angles { Acute, Bearing, CompassPoint, Degrees, Pole, Side }
 import ./declinations { Declination }
 import ./entries { Entry, Noted }
 import ./flags { Flag, Problem, Quantity, Wanted }
 import ./grammar
 import ./lineations { Lineation }
+import ./options { Options }
 import ./planes { Plane }
 import ./rakes
 import ./tokens { Token, Tokens }
@@ -195,8 +196,8 @@ fn read_strike_and_dip(edit input: Tokens, right_hand: Bool) -> Plane {
   }
 }
 
-fn read_plane(edit input: Tokens, right_hand: Bool, declination: Declination?) -> Plane {
-  claim match grammar.plane_at(old input, right_hand, declination) {
+fn read_plane(edit input: Tokens, options: Options) -> Plane {
+  claim match grammar.plane_at(old input, options) {
     some((plane, rest)) => succeeds and result == plane and identical(input, rest)
     none => fails
   }
@@ -212,15 +213,18 @@ fn read_plane(edit input: Tokens, right_hand: Bool, declination: Declination?) -
   }
 
   if is_short_number(input.current) and input.peek().spells("/") {
-    if is_short_number(input.rest().peek()) { fail flag(input.current, :dip_or_strike(right_hand)) }
-    return read_dip_and_bearing(edit input, declination)
+    if is_short_number(input.rest().peek()) {
+      fail flag(input.current, :dip_or_strike(options.right_hand))
+    }
+
+    return read_dip_and_bearing(edit input, options.declination)
   }
 
-  read_strike_and_dip(edit input, right_hand)
+  read_strike_and_dip(edit input, options.right_hand)
 }
 
 // Reads a rake from its word on, and returns the line that it makes in the plane.
-fn read_rake(edit input: Tokens, surface: Plane?, right_hand: Bool) -> Lineation {
+fn read_rake(edit input: Tokens, right_hand: Bool, surface: Plane?) -> Lineation {
   word = input.current
   plane = surface else fail flag(word, :rake_without_plane)
   if plane.dip == 0 { fail flag(word, :rake_on_flat_plane) }
@@ -246,41 +250,39 @@ fn read_rake(edit input: Tokens, surface: Plane?, right_hand: Bool) -> Lineation
   rakes.lineation(plane, rake)
 }
 
-fn read_lineation(
-  edit input: Tokens,
-  plane: Plane?,
-  right_hand: Bool,
-  declination: Declination?,
-) -> Noted {
+fn read_lineation(edit input: Tokens, options: Options, plane: Plane?) -> Noted {
   claim if succeeds { input.left() < (old input).left() }
   claim never fails Flag { problem: :along_strike(_, _), .. }
-  claim match grammar.lineation_at(old input, plane, right_hand, declination) {
+  claim match grammar.lineation_at(old input, options, plane) {
     some((noted, rest)) => succeeds and result == noted and identical(input, rest)
     none => fails
   }
 
   column = input.current.column
   if means_rake(input.current) {
-    return Noted { lineation: read_rake(edit input, plane, right_hand), column, is_rake: true }
+    return Noted {
+      lineation: read_rake(edit input, options.right_hand, plane),
+      column,
+      is_rake: true,
+    }
   }
 
   if not input.eat("L") { fail unexpected(input.current, :lineation) }
-  trend = read_direction(edit input, declination)
+  trend = read_direction(edit input, options.declination)
   skip_separator(edit input)
   Noted { lineation: Lineation(trend, read_acute(edit input, :plunge)), column }
 }
 
-// `column` is where the text starts in its line. `above` is the plane that the text continues if it
-// has none of its own.
+// `column` is where the text starts in its line. `continued` is the plane that its lineations are
+// on if it has none of its own.
 pub fn parse(
   text: Str,
   column: Size = 1,
-  right_hand: Bool = false,
-  above: Plane? = none,
-  declination: Declination? = none,
+  options: Options = Options {},
+  continued: Plane? = none,
 ) -> Entry {
   // It accepts just what the grammar does, with the very angles that were written.
-  claim match grammar.entry_of(Tokens(text, column), right_hand, above, declination) {
+  claim match grammar.entry_of(Tokens(text, column), options, continued) {
     some((plane, lineations)) =>
       succeeds and result.plane == plane and result.lineations == lineations
     none => fails
@@ -305,21 +307,21 @@ pub fn parse(
   plane: Plane? = if starts_lineation(input.current) {
     none
   } else {
-    read_plane(edit input, right_hand, declination)
+    read_plane(edit input, options)
   }
 
   var entry = Entry { plane, lineations: [] }
-  surface = plane else above
-  spec all = grammar.lineations_from(input, surface, right_hand, declination)
+  surface = plane else continued
+  spec all = grammar.lineations_from(input, options, surface)
   while input.eat(",") or starts_lineation(input.current) {
     decreases input.left()
     invariant entry.plane == plane
-    invariant match grammar.lineations_from(input, surface, right_hand, declination) {
+    invariant match grammar.lineations_from(input, options, surface) {
       some(rest) => all == some(entry.lineations + rest)
       none => all is none
     }
 
-    entry.lineations.push(read_lineation(edit input, surface, right_hand, declination))
+    entry.lineations.push(read_lineation(edit input, options, surface))
   }
 
   if input.current.kind is not :end { fail unexpected(input.current, :end) }

@@ -2,7 +2,10 @@ import ./samples { decimal, quarter }
 
 // Returns the entry in the output convention, or else the flag's column and message.
 fn converted(text: Str, right_hand: Bool = false) -> Text {
-  entry = parse(text, 1, right_hand) catch flag { return "{flag.column}: {flag.problem.message()}" }
+  entry = parse(text, 1, Options { right_hand }) catch flag {
+    return "{flag.column}: {flag.problem.message()}"
+  }
+
   entry.written(none)
 }
 
@@ -187,12 +190,11 @@ fn quadrant_style(units: Int) -> Text {
 fn expect_notations_agree(dip: Acute, direction: Bearing) {
   plane = Plane(dip, direction)
   slope = decimal(dip.units)
+  by_rule = Options { right_hand: true }
   expect parse("{plane}").plane == plane
-  expect parse("{plane}", right_hand: true).plane == plane
-  expect parse(
-    "{azimuth_style((direction.units + 27_000) % 36_000)}/{slope}",
-    right_hand: true,
-  ).plane == plane
+  expect parse("{plane}", options: by_rule).plane == plane
+  first_end = azimuth_style((direction.units + 27_000) % 36_000)
+  expect parse("{first_end}/{slope}", options: by_rule).plane == plane
   expect parse("{slope}/{quadrant_style(direction.units)}").plane == plane
   for strike in [(direction.units + 9000) % 36_000, (direction.units + 27_000) % 36_000] {
     expect parse("{azimuth_style(strike)} {slope}{quarter(direction.units)}").plane == plane

@@ -2,18 +2,17 @@
 //
 //   line = ["!"] [[label ":"] entry] ["#" comment]
 import unicode
-import ./angles { Acute }
 import ./comments
-import ./declinations { Declination }
 import ./flags { Flag }
 import ./grammar
 import ./labels
 import ./lineations
 import ./notation
+import ./options { Options }
+import ./planes { Plane }
 import ./rakes
 import ./reach { Effect, PlaneAbove }
 import ./tokens { Tokens }
-import ./planes { Plane }
 
 // `text` has no line ending. It's bytes, because a line that isn't UTF-8 is kept as it was.
 pub data Rewritten {
@@ -64,14 +63,7 @@ fn plain_text(line: [u8], first_column: Size) -> Str {
   line.utf8() else panic("every character was decoded")
 }
 
-fn convert(
-  line: [u8],
-  column: Size,
-  tolerance: Acute,
-  above: PlaneAbove?,
-  right_hand: Bool,
-  declination: Declination?,
-) -> Rewritten {
+fn convert(line: [u8], column: Size, options: Options, above: PlaneAbove?) -> Rewritten {
   proved require column + line.size <= 1 << 56
 
   spec name = label_of(line)
@@ -94,15 +86,13 @@ fn convert(
     fails flag
   }
 
-  claim if is_parsed
-      and notation.parse(written, entry_column, right_hand, in_reach, declination) fails flag {
+  claim if is_parsed and notation.parse(written, entry_column, options, in_reach) fails flag {
     fails flag
   }
 
   // The comment comes last, so it's flagged only if nothing before it is a mistake.
   claim if (is_blank
-        or (is_parsed
-          and notation.parse(written, entry_column, right_hand, in_reach, declination) succeeds))
+        or (is_parsed and notation.parse(written, entry_column, options, in_reach) succeeds))
       and comment_of(line) is some(remark)
       and comments.check(remark, hash_column) fails flag {
     fails flag
@@ -114,18 +104,16 @@ fn convert(
       and remark.bytes.decode_char(0) is some((first, _))
       and (unicode.is_letter(first) or unicode.is_digit(first))
       and remark.cut(':').1 is some(rest) {
-    every plane: Plane? {
-      not grammar.has_measurement(Tokens(rest, 1), plane, right_hand, declination)
-    }
+    every plane: Plane? { not grammar.has_measurement(Tokens(rest, 1), options, plane) }
   }
 
   // An entry is written out between its label and its comment, with a flag for each miss.
   claim if is_parsed
       and comment_passes
-      and notation.parse(written, entry_column, right_hand, in_reach, declination) returns parsed {
-    verdict = reach.check(parsed, name, above, tolerance)
+      and notation.parse(written, entry_column, options, in_reach) returns parsed {
+    verdict = reach.check(parsed, name, above, options.tolerance)
     succeeds
-      and result.text == with_shorthand(line, parsed.written(declination))
+      and result.text == with_shorthand(line, parsed.written(options.declination))
       and result.flags == verdict.flags
       and result.unchecked == verdict.unchecked
       and result.replaces_rake == parsed.lineations.any(noted => noted.is_rake)
@@ -156,21 +144,15 @@ fn convert(
   // A label that passed as a name on its plane's line is still one below it.
   continued = reach.continued(label, above)
   if continued is none { labels.check(label, column, shorthand) }
-  entry = notation.parse(
-    shorthand,
-    column + label.char_count(),
-    right_hand,
-    continued?.plane,
-    declination,
-  )
-  var text = entry.written(declination)
+  entry = notation.parse(shorthand, column + label.char_count(), options, continued?.plane)
+  var text = entry.written(options.declination)
   if not label.is_empty() { text = "{label} {text}" }
   if comment is some(remark) {
     comments.check(remark, column + label.char_count() + body.char_count())
     text.add("  #{remark}")
   }
 
-  verdict = reach.check(entry, label, above, tolerance)
+  verdict = reach.check(entry, label, above, options.tolerance)
   Rewritten {
     text: text.into_bytes(),
     flags: verdict.flags,
@@ -180,13 +162,7 @@ fn convert(
   }
 }
 
-pub fn rewrite(
-  line: [u8],
-  tolerance: Acute,
-  above: PlaneAbove? = none,
-  right_hand: Bool = false,
-  declination: Declination? = none,
-) -> Rewritten {
+pub fn rewrite(line: [u8], options: Options = Options {}, above: PlaneAbove? = none) -> Rewritten {
   // A flagged line can't be taken for a good one, nor a good one for a flagged one.
   claim result.text.starts_with("!") == not result.flags.is_empty()
 
@@ -201,11 +177,11 @@ pub fn rewrite(
   // the one above. Nothing but the mark is added to any line.
   spec note = note_of(line)
   spec column = margin(line) + 1
-  claim if convert(note, column, tolerance, above, right_hand, declination) fails flag {
+  claim if convert(note, column, options, above) fails flag {
     result.flags == [flag] and result.text == "! " + note and result.effect is :ends
   }
 
-  claim if convert(note, column, tolerance, above, right_hand, declination) returns plain {
+  claim if convert(note, column, options, above) returns plain {
     result.flags == plain.flags
       and result.unchecked == plain.unchecked
       and result.replaces_rake == plain.replaces_rake
@@ -217,7 +193,7 @@ pub fn rewrite(
   start = trimmed.skip(0, mark_chars)
   unmarked = trimmed[start..]
   prove unmarked == note and start + 1 == column
-  converted = convert(unmarked, start + 1, tolerance, above, right_hand, declination) catch flag {
+  converted = convert(unmarked, start + 1, options, above) catch flag {
     Rewritten { text: unmarked, flags: [flag], effect: :ends }
   }
 
@@ -237,35 +213,30 @@ spec fn tokens_of(note: Str, column: Size) -> Tokens {
 pub proof fn correcting_changes_no_verdict(
   note: [u8],
   column: Size,
-  tolerance: Acute,
+  options: Options,
   above: PlaneAbove?,
-  right_hand: Bool,
-  declination: Declination,
 ) {
   require column + note.size <= 1 << 56
-  claim if convert(note, column, tolerance, above, right_hand, none) succeeds {
-    not (convert(note, column, tolerance, above, right_hand, declination) fails)
+
+  spec uncorrected = grammar.without_declination(options)
+  claim if convert(note, column, uncorrected, above) succeeds {
+    not (convert(note, column, options, above) fails)
   }
 
-  claim if convert(note, column, tolerance, above, right_hand, none) returns plain
-      and convert(note, column, tolerance, above, right_hand, declination) returns corrected {
+  claim if convert(note, column, uncorrected, above) returns plain
+      and convert(note, column, options, above) returns corrected {
     corrected.flags == plain.flags
       and corrected.unchecked == plain.unchecked
       and corrected.effect == plain.effect
   }
 
-  claim if convert(note, column, tolerance, above, right_hand, none) fails
-      and convert(note, column, tolerance, above, right_hand, declination) succeeds {
+  claim if convert(note, column, uncorrected, above) fails
+      and convert(note, column, options, above) succeeds {
     is_utf8(note) and grammar.has_true_bearing(tokens_of(note, column))
   }
 
   if is_utf8(note) {
     in_reach = reach.continued(label_of(note), above)?.plane
-    grammar.declination_changes_no_meaning(
-      tokens_of(note, column),
-      right_hand,
-      in_reach,
-      declination,
-    )
+    grammar.declination_changes_no_meaning(tokens_of(note, column), options, in_reach)
   }
 }

@@ -1,12 +1,15 @@
-import ./angles { CompassPoint, Degrees }
-import ./declinations { Offset }
+import ./angles { Acute, CompassPoint, Degrees }
+import ./declinations { Declination, Offset }
 import ./flags { Problem }
-import ./planes { Plane }
 import ./samples { Role, Sample }
+
+// No lineation can miss by more than this, so only mistakes are flagged.
+const any_miss = Options { tolerance: 90 }
 
 // Returns the rewritten line, and then the column of each flag. `east` is the declination.
 fn outcome(line: [u8], tolerance: Acute = 5, east: Offset? = none) -> Text {
-  rewritten = rewrite(line, tolerance, declination: east.map(angle => Declination { east: angle }))
+  declination = east.map(angle => Declination { east: angle })
+  rewritten = rewrite(line, Options { tolerance, declination })
   rewritten.text.utf8_lossy() + rewritten.flags.map(flag => " @{flag.column}").join("")
 }
 
@@ -27,13 +30,13 @@ test "a mark stays until the entry is mended, and counts toward the column" {
 test "bytes that aren't plain text are flagged, and kept" {
   not_utf8: List<u8> = [0xb0]
   line = concat(["030° 45", not_utf8, "SE"])
-  expect rewrite(line, 5) == Rewritten {
+  expect rewrite(line) == Rewritten {
     text: concat(["! ", line]),
     flags: [Flag { column: 8, problem: :not_utf8 }],
     effect: :ends,
   }
 
-  expect rewrite("030\r45SE", 5).flags == [Flag { column: 4, problem: :control_character }]
+  expect rewrite("030\r45SE").flags == [Flag { column: 4, problem: :control_character }]
 }
 
 // Misses, and the plane in reach
@@ -52,20 +55,21 @@ test "each lineation that misses is flagged, and is converted but not moved" {
 
 test "only the very label of the plane's line continues it, or none" {
   above = PlaneAbove { plane: Plane(45, 120), label: "A1:", line_number: 7 }
-  expect rewrite(each("A1: L 300 45", "    L 300 45", "!A1:L 300 45"), 5, above).flags
+  expect rewrite(each("A1: L 300 45", "    L 300 45", "!A1:L 300 45"), above: above).flags
     == [Flag { column: 5, problem: :leaves_plane(90, 5, 7) }]
 
   other = "{each("a1:", "A1 :", "A:", "A11:", ":", `"A1":`)} L 300 45"
-  expect rewrite(other, 5, above) == Rewritten { text: other.bytes, unchecked: 1, effect: :ends }
+  expect rewrite(other, above: above)
+    == Rewritten { text: other.bytes, unchecked: 1, effect: :ends }
 }
 
 test "a rake is measured in its own line's plane, or else in the one that it continues" {
   above = PlaneAbove { plane: Plane(45, 120), label: "A1:", line_number: 7 }
   label = each("", "A1: ")
-  expect rewrite("{label}R 30NE", 5, above)
+  expect rewrite("{label}R 30NE", above: above)
     == Rewritten { text: "{label}L 052.21 20.7".into_bytes(), replaces_rake: true, effect: :keeps }
-  expect rewrite("{label}60/200 R 90", 5, above).text == "{label}60/200 L 200 60".bytes
-  expect rewrite("A2: L S60E 45 R 90", 5, above) == Rewritten {
+  expect rewrite("{label}60/200 R 90", above: above).text == "{label}60/200 L 200 60".bytes
+  expect rewrite("A2: L S60E 45 R 90", above: above) == Rewritten {
     text: "! A2: L S60E 45 R 90".bytes,
     flags: [Flag { column: 15, problem: :rake_without_plane }],
     effect: :ends,
@@ -73,8 +77,8 @@ test "a rake is measured in its own line's plane, or else in the one that it con
 }
 
 test "a comment keeps a plane in reach, unless it's flagged, and a blank line doesn't" {
-  expect rewrite(each("#", " # 60/200", "! # wet", "\u{a0}# wet"), 5).effect == :keeps
-  expect rewrite(each("", " \t", "!", "\u{a0}", "# \u{1b}", "A1:", "L 120"), 5).effect == :ends
+  expect rewrite(each("#", " # 60/200", "! # wet", "\u{a0}# wet")).effect == :keeps
+  expect rewrite(each("", " \t", "!", "\u{a0}", "# \u{1b}", "A1:", "L 120")).effect == :ends
 }
 
 // Where a label ends and a comment starts
@@ -126,7 +130,7 @@ test "a comment that could be a station is flagged at its #, and its line isn't 
     (`"a": flat #2: 6": wet`, 11),
     ("45/120 L 300 45 #2: 60/200", 17),
   )
-  expect rewrite(line, 5) == Rewritten {
+  expect rewrite(line) == Rewritten {
     text: concat(["! ", line]),
     flags: [Flag { column, problem: :measurement_in_comment }],
     effect: :ends,
@@ -161,7 +165,7 @@ test "a quoted label must be plain text, and have a good measurement after it" {
   expect outcome(line) == "! {line} @{column}"
 
   not_utf8: List<u8> = [0xb0]
-  expect rewrite(concat([`"a`, not_utf8, `": flat`]), 5).flags
+  expect rewrite(concat([`"a`, not_utf8, `": flat`])).flags
     == [Flag { column: 3, problem: :not_utf8 }]
 }
 
@@ -217,32 +221,32 @@ test "a flat plane in a label is flagged, as 00/000 is" {
 test "the start or the end of an accented word isn't taken for shorthand" {
   label = each("Arrêt 3, 2 séries:", "Stopp 3, 2 nördlich:", "Kål 3 4:", "Grès 1 e 2:")
   expect outcome("{label} 030 45SE") == "{label} 45/120"
-  expect rewrite("000 45 sédiment", 5).flags
+  expect rewrite("000 45 sédiment").flags
     == [Flag { column: 8, problem: :unexpected(:compass_point, "sédiment") }]
 }
 
 test "a label is searched unless it exactly repeats that of the plane in reach" {
   above = PlaneAbove { plane: Plane(45, 120), label: "Flat Rock:", line_number: 1 }
-  expect rewrite("Flat Rock: L S60E 45", 5, above)
+  expect rewrite("Flat Rock: L S60E 45", above: above)
     == Rewritten { text: "Flat Rock: L 120 45".bytes, effect: :keeps }
-  expect rewrite("Flat Rock: L 300 45", 5, above).flags
+  expect rewrite("Flat Rock: L 300 45", above: above).flags
     == [Flag { column: 12, problem: :leaves_plane(90, 5, 1) }]
 
   in_label = Flag { column: 1, problem: :measurement_in_label }
-  expect rewrite("Flat Rock: L 120 45", 5).flags == [in_label]
-  expect rewrite("{each("flat Rock:", "Flat Rock :", "Flat:")} L 120 45", 5, above).flags
+  expect rewrite("Flat Rock: L 120 45").flags == [in_label]
+  expect rewrite("{each("flat Rock:", "Flat Rock :", "Flat:")} L 120 45", above: above).flags
     == [in_label]
 }
 
 test "a label isn't searched for rakes, but is for a flat plane that they might be on" {
   label = each("R30:", "R 30NE:", "pitch 2, rake 90:")
   expect outcome("{label} 45/120 R 90") == "{label} 45/120 L 120 45"
-  expect rewrite("bed flat: R 90", 5).flags == [Flag { column: 5, problem: :measurement_in_label }]
+  expect rewrite("bed flat: R 90").flags == [Flag { column: 5, problem: :measurement_in_label }]
 }
 
 test "the right-hand rule doesn't widen the search in labels" {
   line = "30 45 slicks: L 300 45"
-  expect rewrite(line, 5, right_hand: each(false, true))
+  expect rewrite(line, Options { right_hand: each(false, true) })
     == Rewritten { text: line.bytes, unchecked: 1, effect: :ends }
 }
 
@@ -299,7 +303,8 @@ test "a T is only read where the output has one" {
   expect outcome(line, east: 12) == "! {line} @{column}"
 
   // The option wouldn't help, so it isn't suggested.
-  expect rewrite(line, 5).flags == rewrite(line, 5, declination: Declination { east: 12 }).flags
+  expect rewrite(line).flags
+    == rewrite(line, Options { declination: Declination { east: 12 } }).flags
 }
 
 test "a T that a declination would read is flagged for the lack of one" {
@@ -310,7 +315,7 @@ test "a T that a declination would read is flagged for the lack of one" {
     ("L 5T/45", 4),
     ("flat, L 1.5T", 12),
   )
-  expect rewrite(line, 5, right_hand: each(false, true)) == Rewritten {
+  expect rewrite(line, Options { right_hand: each(false, true) }) == Rewritten {
     text: concat(["! ", line]),
     flags: [Flag { column, problem: :true_without_declination }],
     effect: :ends,
@@ -343,19 +348,19 @@ test "a second run changes nothing, and flags the same problems" (
   pieces: List<Piece>,
   drawn: Declination,
 ) {
-  declination = each<Declination?>(none, drawn)
+  options = Options { declination: each<Declination?>(none, drawn) }
   for size in 0..=min(pieces.size, 6) {
-    first = rewrite(pieces[..size].map(piece => piece.text).join(""), 5, declination: declination)
-    second = rewrite(first.text, 5, declination: declination)
+    first = rewrite(pieces[..size].map(piece => piece.text).join(""), options)
+    second = rewrite(first.text, options)
     expect second.text == first.text and second.effect == first.effect
     expect second.flags.map(flag => flag.problem) == first.flags.map(flag => flag.problem)
   }
 }
 
 test "any bytes give a line that's marked just when it's flagged" (line: List<u8>) {
-  rewritten = rewrite(line, 5)
+  rewritten = rewrite(line)
   expect rewritten.text.starts_with("!") == (rewritten.flags.size > 0)
-  expect rewrite(rewritten.text, 5).text == rewritten.text
+  expect rewrite(rewritten.text).text == rewritten.text
 }
 
 test "a drawn line is converted, and each miss is flagged at its L" (
@@ -363,7 +368,7 @@ test "a drawn line is converted, and each miss is flagged at its L" (
   tolerance: Acute,
 ) {
   misses = sample.misses(tolerance)
-  rewritten = rewrite(sample.line(), tolerance)
+  rewritten = rewrite(sample.line(), Options { tolerance })
   expect rewritten.text.utf8_lossy()
     == (if misses.is_empty() { "" } else { "! " }) + sample.converted()
   expect rewritten.flags == misses.map(miss => Flag {
@@ -376,7 +381,7 @@ test "a drawn line is converted, and each miss is flagged at its L" (
 // Returns what the flag says.
 fn problem_with(sample: Sample, index: Int, mistake: [u8], replacing: Int) -> Problem {
   line = concat([sample.before(index), mistake, " ", sample.after(index + replacing)])
-  rewritten = rewrite(line, 90)
+  rewritten = rewrite(line, any_miss)
   expect rewritten.flags.map(flag => flag.column) == [sample.column(index)]
   expect rewritten.text == concat(["! ", line[sample.start.text.size..].trim_end()])
   rewritten.flags[0].problem
@@ -431,7 +436,8 @@ test "letters along a drawn strike are flagged at their column" (drawn: Sample) 
       expect problem_with(sample, index, letters, replacing: 1)
         == :along_strike(Degrees.units(sample.strike()), point)
     } else {
-      expect rewrite("{sample.before(index)}{letters} {sample.after(index + 1)}", 90).flags == []
+      expect rewrite("{sample.before(index)}{letters} {sample.after(index + 1)}", any_miss).flags
+        == []
     }
   }
 }
@@ -443,7 +449,7 @@ test "an entry that stops early is flagged just after its last part" (drawn: Sam
     if index == 0 { continue }
     is_whole = part.role is :lineation or (part.role is :letters and not needs_letters)
     line = sample.before(index) + if sample.has_comment { "# more?" } else { "" }
-    expect rewrite(line, 90).flags.map(flag => flag.column)
+    expect rewrite(line, any_miss).flags.map(flag => flag.column)
       == if is_whole { [] } else { [sample.column(index) - 1] }
   }
 }
@@ -451,7 +457,7 @@ test "an entry that stops early is flagged just after its last part" (drawn: Sam
 test "a drawn entry that's followed by a colon is flagged where it starts" (drawn: Sample) {
   sample = Sample { ..drawn, label: none, has_comment: false }
   before = sample.start.text + each("", "Grès 1, bed ")
-  expect rewrite("{before}{sample.after(0)}cleavage: 45/120", 90).flags
+  expect rewrite("{before}{sample.after(0)}cleavage: 45/120", any_miss).flags
     == [Flag { column: before.char_count() + 1, problem: :measurement_in_label }]
 }
 
@@ -470,7 +476,7 @@ test "two short numbers around a slash are flagged at the first, with any option
       pair = [first, second].map(number => samples.shortest(number.units, digits)).join(slash)
       for ending in ["", "SE", "T", "/2027", " R 90", " L 120 45", " #2: N30E 45NE"] {
         line = "{sample.before(0)}{pair}{ending}"
-        rewritten = rewrite(line, 90, above, right_hand, declination)
+        rewritten = rewrite(line, Options { ..any_miss, right_hand, declination }, above)
         expect rewritten.flags.map(flag => flag.column) == [sample.column(0)]
         expect rewritten.text == "! {line[sample.start.text.size..]}".bytes
         expect rewritten.effect == :ends
@@ -489,7 +495,7 @@ test "a station with a # in its name is either read or flagged, whatever it meas
     for name in ["2", "A2", "a", "2, bed #3", "É2", "Ж", "層", "２"] {
       for entry in [sample.after(0).trim(), "flat", "HORIZONTAL", "L N0E 0", "R 90"] {
         line = "{sample.start.text}{before}#{name}:{sample.gap.text}{entry}"
-        rewritten = rewrite(line, 90, above, right_hand)
+        rewritten = rewrite(line, Options { ..any_miss, right_hand }, above)
 
         // A new station never keeps the plane above in reach, as a comment does.
         is_read = rewritten.text.starts_with("{before}#{name}: ") and rewritten.effect is not :keeps
