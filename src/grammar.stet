@@ -1,5 +1,7 @@
-// What a run of tokens means, for the claims in notation.stet. None of this is built, and it
-// mustn't be merged with the parser that it judges.
+// What a run of tokens means. The parser in notation.stet is proved to follow this, the claims in
+// comments.stet and notebook.stet use it to say what a measurement is, and option_lemmas.stet
+// proves what the options can't change in it. None of it is built, and it mustn't be merged with
+// the parser that it judges.
 //
 // Each `_at` function returns what starts at the current token and the tokens that are left after
 // it, or none if that isn't what's written there.
@@ -66,15 +68,15 @@ pub spec fn bearing_at(input: Tokens) -> (Bearing, Tokens)? {
 }
 
 // As in 132T, with nothing but a degree sign between the two.
-pub spec fn is_marked_true(input: Tokens) -> Bool {
-  mark = input.rest().current
-  input.current.kind is :number and mark.spells("T") and mark.column == input.column
+pub spec fn is_true_bearing(input: Tokens) -> Bool {
+  suffix = input.rest().current
+  input.current.kind is :number and suffix.spells("T") and suffix.column == input.column
 }
 
 // A downhill bearing or a lineation's, as the compass would give it.
 pub spec fn direction_at(input: Tokens, declination: Declination?) -> (Bearing, Tokens)? {
   (bearing, rest) = try bearing_at(input)
-  if not is_marked_true(input) { return (bearing, rest) }
+  if not is_true_bearing(input) { return (bearing, rest) }
   known = try declination
   (angles.turn(bearing, -known.east), rest.rest())
 }
@@ -219,124 +221,4 @@ pub spec fn has_measurement(input: Tokens, options: Options, plane: Plane?) -> B
   plane_at(input, options) is not none
     or lineation_at(input, options, plane) is not none
     or has_measurement(input.rest(), options, plane)
-}
-
-spec fn with_rule(options: Options) -> Options { Options { ..options, right_hand: true } }
-spec fn without_rule(options: Options) -> Options { Options { ..options, right_hand: false } }
-
-pub spec fn without_declination(options: Options) -> Options {
-  Options { ..options, declination: none }
-}
-
-// An entry that's read both with and without the right-hand rule means the same in both.
-pub proof fn rule_changes_no_meaning(input: Tokens, options: Options, continued: Plane?) {
-  claim if entry_of(input, without_rule(options), continued) is some(plain)
-      and entry_of(input, with_rule(options), continued) is some(ruled) {
-    plain == ruled
-  }
-
-  // The lineations either continue the plane above, or follow the entry's own.
-  rule_changes_no_lineation(input, options, continued)
-  if plane_at(input, without_rule(options)) is some((plane, rest)) {
-    rule_changes_no_lineation(rest, options, plane)
-  }
-}
-
-proof fn rule_changes_no_lineation(input: Tokens, options: Options, plane: Plane?) {
-  decreases input.left()
-  claim if lineations_from(input, without_rule(options), plane) is some(plain) {
-    lineations_from(input, with_rule(options), plane) == plain
-  }
-
-  start = if input.current.spells(",") { input.rest() } else { input }
-  if lineation_at(start, without_rule(options), plane) is some((_, rest)) {
-    rule_changes_no_lineation(rest, options, plane)
-  }
-}
-
-// Whether any number from here to the end is marked as true.
-pub spec fn has_true_bearing(input: Tokens) -> Bool {
-  decreases input.left()
-
-  input.current.kind is not :end and (is_marked_true(input) or has_true_bearing(input.rest()))
-}
-
-// An entry that's read without a declination means the same with one. One that isn't read without
-// isn't read with it either, unless it has a T.
-pub proof fn declination_changes_no_meaning(input: Tokens, options: Options, continued: Plane?) {
-  spec plain = entry_of(input, without_declination(options), continued)
-  claim if plain is not none or not has_true_bearing(input) {
-    entry_of(input, options, continued) == plain
-  }
-
-  declination_changes_no_plane(input, options)
-
-  // The lineations either continue the plane above, or follow the entry's own.
-  declination_changes_no_lineation(input, options, continued)
-  if plane_at(input, without_declination(options)) is some((plane, rest)) {
-    // The prover can find this step by itself, but it's half of the argument.
-    declination_changes_no_lineation(rest, options, plane)
-  }
-}
-
-proof fn declination_changes_no_lineation(input: Tokens, options: Options, plane: Plane?) {
-  decreases input.left()
-
-  spec plain = lineations_from(input, without_declination(options), plane)
-  claim if plain is not none or not has_true_bearing(input) {
-    lineations_from(input, options, plane) == plain
-  }
-
-  start = if input.current.spells(",") { input.rest() } else { input }
-  declination_changes_no_next_lineation(start, options, plane)
-  if lineation_at(start, without_declination(options), plane) is some((_, rest)) {
-    declination_changes_no_lineation(rest, options, plane)
-  }
-}
-
-proof fn declination_changes_no_plane(input: Tokens, options: Options) {
-  spec plain = plane_at(input, without_declination(options))
-  claim if plain is not none or not has_true_bearing(input) {
-    identical(plane_at(input, options), plain)
-  }
-
-  claim if plain is some((_, rest)) and has_true_bearing(rest) { has_true_bearing(input) }
-
-  mark_stays_ahead(input)
-  mark_stays_ahead(input.rest())
-  mark_stays_ahead(past_separator(input.rest()))
-  if bearing_at(input) is some((_, rest)) {
-    mark_stays_ahead(rest)
-    mark_stays_ahead(past_separator(rest))
-    mark_stays_ahead(past_separator(rest).rest())
-  }
-}
-
-proof fn declination_changes_no_next_lineation(input: Tokens, options: Options, plane: Plane?) {
-  spec plain = lineation_at(input, without_declination(options), plane)
-  claim if plain is not none or not has_true_bearing(input) {
-    identical(lineation_at(input, options, plane), plain)
-  }
-
-  claim if plain is some((_, rest)) and has_true_bearing(rest) { has_true_bearing(input) }
-
-  mark_stays_ahead(input)
-  mark_stays_ahead(input.rest())
-  mark_stays_ahead(input.rest().rest())
-  if bearing_at(input.rest()) is some((_, rest)) {
-    mark_stays_ahead(rest)
-    mark_stays_ahead(past_separator(rest))
-  }
-}
-
-// A T that comes after the current token, or after a bearing here, is among these tokens too.
-proof fn mark_stays_ahead(input: Tokens) {
-  claim if is_marked_true(input) { has_true_bearing(input) }
-  claim if input.current.kind is not :end and has_true_bearing(input.rest()) {
-    has_true_bearing(input)
-  }
-
-  claim if bearing_at(input) is some((_, rest)) and has_true_bearing(rest) {
-    has_true_bearing(input)
-  }
 }

@@ -41,7 +41,7 @@ pub fn Lineation.corrected(self, declination: Declination) -> Lineation {
   Lineation(declination.to_true(@trend), @plunge)
 }
 
-// With a declination, the bearing is corrected and marked, as in L 132T 45. A vertical line has
+// With a declination, the bearing is corrected and gets a T, as in L 132T 45. A vertical line has
 // none.
 pub fn Lineation.written(self, declination: Declination?) -> Text {
   claim if declination is some(known) and @plunge < 90 {

@@ -116,7 +116,7 @@ fn read_bearing(edit input: Tokens) -> Bearing {
   angles.turn(0, angle)
 }
 
-// Reads a downhill bearing or a lineation's. One that an earlier run marked as true is turned back,
+// Reads a downhill bearing or a lineation's. One that has a T from an earlier run is turned back,
 // so that it isn't corrected twice, and can be checked beside bearings and letters that aren't.
 fn read_direction(edit input: Tokens, declination: Declination?) -> Bearing {
   claim never fails Flag { problem: :along_strike(_, _), .. }
@@ -128,9 +128,9 @@ fn read_direction(edit input: Tokens, declination: Declination?) -> Bearing {
   is_azimuth = input.current.kind is :number
   end = input.column
   bearing = read_bearing(edit input)
-  mark = input.current
-  if not (is_azimuth and mark.column == end and input.eat("T")) { return bearing }
-  known = declination else fail flag(mark, :true_without_declination)
+  suffix = input.current
+  if not (is_azimuth and suffix.column == end and input.eat("T")) { return bearing }
+  known = declination else fail flag(suffix, :true_without_declination)
   known.to_magnetic(bearing)
 }
 

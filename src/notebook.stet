@@ -8,6 +8,7 @@ import ./grammar
 import ./labels
 import ./lineations
 import ./notation
+import ./option_lemmas
 import ./options { Options }
 import ./planes { Plane }
 import ./rakes
@@ -218,7 +219,7 @@ pub proof fn correcting_changes_no_verdict(
 ) {
   require column + note.size <= 1 << 56
 
-  spec uncorrected = grammar.without_declination(options)
+  spec uncorrected = option_lemmas.without_declination(options)
   claim if convert(note, column, uncorrected, above) succeeds {
     not (convert(note, column, options, above) fails)
   }
@@ -232,11 +233,11 @@ pub proof fn correcting_changes_no_verdict(
 
   claim if convert(note, column, uncorrected, above) fails
       and convert(note, column, options, above) succeeds {
-    is_utf8(note) and grammar.has_true_bearing(tokens_of(note, column))
+    is_utf8(note) and option_lemmas.has_true_bearing(tokens_of(note, column))
   }
 
   if is_utf8(note) {
     in_reach = reach.continued(label_of(note), above)?.plane
-    grammar.declination_changes_no_meaning(tokens_of(note, column), options, in_reach)
+    option_lemmas.declination_changes_no_meaning(tokens_of(note, column), options, in_reach)
   }
 }

@@ -252,7 +252,7 @@ test "the right-hand rule doesn't widen the search in labels" {
 
 // Declinations
 
-test "each bearing is corrected and marked, even by 0° or on a line with a miss" {
+test "each bearing is corrected and gets a T, even by 0° or on a line with a miss" {
   expect outcome("N30E 45SE L 120 45 R 30NE", east: 12) == "45/132T L 132T 45 L 064.21T 20.7"
   expect outcome("12.25/002.01", east: -3.5) == "12.25/358.51T"
   expect outcome("45/360 L 0 45", east: 0) == "45/000T L 000T 45"
@@ -331,7 +331,7 @@ table Piece    | text: Str {
   vertical     | "210/90"
   in_plane     | " L 030 0"
   out_of_plane | ", L N60W 10°"
-  marked_true  | " L 132T 45"
+  true_bearing | " L 132T 45"
   label        | "é1:"
   comment      | "# x"
   station      | "#2:"

@@ -118,7 +118,7 @@ pub fn Plane.corrected(self, declination: Declination) -> Plane {
   Plane(@dip, declination.to_true(@direction))
 }
 
-// With a declination, the bearing is corrected and marked, as in 45/132T. A flat plane has none.
+// With a declination, the bearing is corrected and gets a T, as in 45/132T. A flat plane has none.
 pub fn Plane.written(self, declination: Declination?) -> Text {
   claim if declination is some(known) and @dip > 0 {
     result.ends_with("T")

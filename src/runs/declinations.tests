@@ -22,7 +22,7 @@ test "a west declination is taken off, from rakes too" with scenarios {
   })
 }
 
-test "a declination of 0 still marks each bearing" with scenarios {
+test "a declination of 0 still gives each bearing a T" with scenarios {
   with_notes("N30E 45SE L S60E 45\n45/360\n", () => {
     expect run_twice("--declination 0E --tolerance 0")
       == CommandResult { stdout: "45/120T L 120T 45\n45/000T\n" }
