@@ -64,6 +64,15 @@ pub table CompassPoint | bearing: Bearing {
   nnw                  | 337.5
 }
 
+// Whether it's just N, E, S or W, which is a rougher direction than two or three letters give.
+pub fn CompassPoint.is_lone_letter(self) -> Bool { self is :n | :e | :s | :w }
+
+// The angle from these letters to the nearer end of a strike.
+pub fn CompassPoint.off_strike(self, strike: Bearing) -> Acute {
+  past_end = turn(@bearing, -strike) % 180
+  min(past_end, 180 - past_end)
+}
+
 pub spec fn is_digits(text: [u8]) -> Bool {
   every byte in text { '0' <= byte <= '9' }
 }

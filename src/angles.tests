@@ -19,6 +19,12 @@ test "the compass points are evenly spaced, clockwise from north" {
   }
 }
 
+test "letters are measured from the nearer end of a strike" {
+  expect each(CompassPoint.ne, :sw).off_strike(each(30, 210)) == 15
+  expect each(CompassPoint.n, :s).off_strike(each(0.01, 179.99, 359.99)) == 0.01
+  expect each(CompassPoint.e, :w).off_strike(0) == 90
+}
+
 test "an angle is padded in front, and not behind" {
   expect written(0, 3) == "000"
   expect written(5.5, 2) == "05.5"

@@ -59,11 +59,10 @@ pub fn Plane.from_strike(strike: Bearing, dip: Acute, toward: CompassPoint?) -> 
     return Plane(dip, right)
   }
 
-  clockwise_from_strike = angles.turn(downhill.bearing, -strike)
-  off_strike = min(clockwise_from_strike % 180, 180 - clockwise_from_strike % 180)
-  is_lone_letter = downhill is :n | :e | :s | :w
-  picks_side = if is_lone_letter { off_strike > 22.5 } else { off_strike >= 45 }
+  off_strike = downhill.off_strike(strike)
+  picks_side = if downhill.is_lone_letter() { off_strike > 22.5 } else { off_strike >= 45 }
   if not picks_side { fail StrikeError.along_strike }
+  clockwise_from_strike = angles.turn(downhill.bearing, -strike)
   Plane(dip, if clockwise_from_strike < 180 { right } else { angles.turn(strike, -90) })
 }
 

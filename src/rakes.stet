@@ -53,11 +53,10 @@ pub fn measure(plane: Plane, angle: Degrees, from: CompassPoint?, right_hand: Bo
   }
 
   if angle > 90 { fail RakeError.too_large }
-  clockwise = angles.turn(letters.bearing, -first_end(plane))
-  off_strike = min(clockwise % 180, 180 - clockwise % 180)
-  is_lone_letter = letters is :n | :e | :s | :w
-  names_an_end = if is_lone_letter { off_strike < 67.5 } else { off_strike <= 45 }
+  off_strike = letters.off_strike(first_end(plane))
+  names_an_end = if letters.is_lone_letter() { off_strike < 67.5 } else { off_strike <= 45 }
   if not names_an_end { fail RakeError.neither_end(letters) }
+  clockwise = angles.turn(letters.bearing, -first_end(plane))
   if 90 < clockwise < 270 { (180 - angle) % 180 } else { angle }
 }
 
