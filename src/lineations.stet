@@ -18,6 +18,11 @@ pub fn Lineation.new(trend: Bearing, plunge: Acute) -> Lineation {
   Lineation { trend: if plunge == 0 { angles.axis(trend) } else { trend }, plunge }
 }
 
+// The output convention: L, bearing and then plunge, as in L 120 45. `suffix` follows the bearing.
+fn Lineation.spelled(self, suffix: Str) -> Text {
+  "L {angles.written(@trend, 3)}{suffix} {angles.written(@plunge, 2)}"
+}
+
 pub Lineation is Shown {
   fn text(self) -> Text {
     claim result.starts_with("L ")
@@ -26,7 +31,7 @@ pub Lineation is Shown {
       and reads_as(plunge, @plunge, 2)
     claim not result.has('\n')
 
-    "L {angles.written(@trend, 3)} {angles.written(@plunge, 2)}"
+    @spelled("")
   }
 }
 
@@ -56,11 +61,7 @@ pub fn Lineation.written(self, declination: Declination?) -> Text {
 
   claim not result.has('\n')
 
-  if declination is some(known) and @plunge < 90 {
-    "L {angles.written(@corrected(known).trend, 3)}T {angles.written(@plunge, 2)}"
-  } else {
-    @text()
-  }
+  if declination is some(known) and @plunge < 90 { @corrected(known).spelled("T") } else { @text() }
 }
 
 // In degrees. It's far above the error of the floats below, and far below what a compass can show.
