@@ -3,11 +3,13 @@
 //   line = ["!"] [[label ":"] entry] ["#" comment]
 import unicode
 import ./comments
+import ./entries { Entry }
 import ./flags { Flag }
 import ./grammar
 import ./labels
 import ./lineations
 import ./notation
+import ./notes { Note, comment_of, label_of, shorthand_of }
 import ./option_lemmas
 import ./options { Options }
 import ./planes { Plane }
@@ -29,138 +31,89 @@ pub data Rewritten {
 const mark = "! "
 const mark_chars = ascii_set("! \t")
 
-// The parts of a line, for the claims below. Its margin is its indentation and any old marks.
+// A line's margin is its indentation and any old marks, and its note is the rest.
 spec fn margin(line: [u8]) -> Int { line.trim_end().skip(0, ascii_set("! \t")) }
 spec fn note_of(line: [u8]) -> [u8] { line.trim_end()[margin(line)..] }
-spec fn label_of(note: Str) -> Str { labels.split(note).0 }
-spec fn shorthand_of(note: Str) -> Str { labels.split(note).1.cut('#').0 }
-spec fn comment_of(note: Str) -> Str? { labels.split(note).1.cut('#').1 }
 
-// The note with this text in place of its shorthand.
-spec fn with_shorthand(note: Str, text: [u8]) -> [u8] {
-  label = label_of(note).bytes
-  (if label.is_empty() { text } else { label + " " + text })
-    + if comment_of(note) is some(remark) { "  #" + remark.bytes } else { [] }
+// Checks a note's label, and then parses its shorthand. Returns none if it has no entry.
+fn read_entry(note: Note, options: Options, above: PlaneAbove?) -> Entry? {
+  spec is_repeated = above is some(stated) and note.label == stated.label
+  spec continued = reach.continued(note.label, above)?.plane
+  claim if not note.has_entry {
+    succeeds and result is none
+  } else if not is_repeated
+      and labels.check(note.label, note.label_column, note.shorthand) fails flag {
+    fails flag
+  } else if notation.parse(note.shorthand, note.shorthand_column, options, continued) fails flag {
+    fails flag
+  } else {
+    succeeds and result == notation.parse(note.shorthand, note.shorthand_column, options, continued)
+  }
+
+  if not note.has_entry { return none }
+
+  // A label that passed as a name on its plane's line is still one below it.
+  reaching = reach.continued(note.label, above)
+  if reaching is none { labels.check(note.label, note.label_column, note.shorthand) }
+  notation.parse(note.shorthand, note.shorthand_column, options, reaching?.plane)
 }
 
-// Control characters are refused so that a file with bare CRs can't pass for a single line.
-fn plain_text(line: [u8], first_column: Size) -> Str {
-  proved require first_column + line.size <= 1 << 56
-  claim never panics
-  claim if succeeds { result.bytes == line }
-  claim succeeds == (is_utf8(line) and every byte in line { byte >= ' ' or byte == '\t' })
-  claim succeeds or fails Flag { problem: :not_utf8 | :control_character, .. }
+// Writes an entry between its label and its comment, with a flag for each miss.
+fn rewrite_entry(note: Note, entry: Entry, options: Options, above: PlaneAbove?) -> Rewritten {
+  spec owed = reach.check(entry, note.label, above, options.tolerance)
+  claim result.text == note.with_shorthand(entry.written(options.declination)).bytes
+    and result.flags == owed.flags
+    and result.unchecked == owed.unchecked
+    and result.replaces_rake == entry.lineations.any(noted => noted.is_rake)
+    and result.effect == owed.effect
 
-  var at = 0, column = first_column
-  while at < line.size {
-    invariant is_utf8(line[..at])
-
-    (char, size) = line.decode_char(at) else fail Flag { column, problem: :not_utf8 }
-    if char < ' ' and char != '\t' { fail Flag { column, problem: :control_character } }
-    at += size
-    column += 1
+  verdict = reach.check(entry, note.label, above, options.tolerance)
+  Rewritten {
+    text: note.with_shorthand(entry.written(options.declination)).into_bytes(),
+    flags: verdict.flags,
+    unchecked: verdict.unchecked,
+    replaces_rake: entry.lineations.any(noted => noted.is_rake),
+    effect: verdict.effect,
   }
-
-  line.utf8() else panic("every character was decoded")
 }
 
-fn convert(line: [u8], column: Size, options: Options, above: PlaneAbove?) -> Rewritten {
-  proved require column + line.size <= 1 << 56
+// Converts the text of a note that starts at this column, or fails with its first mistake. That's
+// anything that isn't plain text, and otherwise one in its label, its shorthand or its comment, in
+// that order.
+fn convert(text: [u8], column: Size, options: Options, above: PlaneAbove?) -> Rewritten {
+  proved require column + text.size <= 1 << 56
 
-  spec name = label_of(line)
-  spec written = shorthand_of(line).trim_end()
-  spec is_blank = plain_text(line, column) succeeds
-    and name.is_empty()
-    and shorthand_of(line).chars.all(char => char.is_space())
-  spec has_entry = plain_text(line, column) succeeds and not is_blank
-  spec is_repeated = above is some(stated) and name == stated.label
-  spec in_reach = reach.continued(name, above)?.plane
-  spec is_parsed = has_entry and (is_repeated or labels.check(name, column, written) succeeds)
-  spec entry_column = column + name.char_count()
-  spec hash_column = entry_column + shorthand_of(line).char_count()
-  spec comment_passes = plain_text(line, column) succeeds
-    and if comment_of(line) is some(remark) { comments.check(remark, hash_column) succeeds }
-
-  // No flag is swallowed or changed on its way up.
-  claim if plain_text(line, column) fails flag { fails flag }
-  claim if has_entry and not is_repeated and labels.check(name, column, written) fails flag {
-    fails flag
-  }
-
-  claim if is_parsed and notation.parse(written, entry_column, options, in_reach) fails flag {
-    fails flag
-  }
-
-  // The comment comes last, so it's flagged only if nothing before it is a mistake.
-  claim if (is_blank
-        or (is_parsed and notation.parse(written, entry_column, options, in_reach) succeeds))
-      and comment_of(line) is some(remark)
-      and comments.check(remark, hash_column) fails flag {
-    fails flag
+  // No flag is swallowed or changed on its way up, and a note without a mistake is converted.
+  claim if notes.split(text, column) fails flag { fails flag }
+  claim if notes.split(text, column) returns parts {
+    if read_entry(parts, options, above) fails flag {
+      fails flag
+    } else if parts.comment is some(last) and comments.check(last.text, last.column) fails flag {
+      fails flag
+    } else if read_entry(parts, options, above) is some(parsed) {
+      succeeds and result == rewrite_entry(parts, parsed, options, above)
+    } else {
+      succeeds and result == Rewritten { text, effect: if text.has('#') { :keeps } else { :ends } }
+    }
   }
 
   // A measurement after a colon is never lost in a comment that starts as a station's name might.
   claim if succeeds
-      and comment_of(line) is some(remark)
+      and comment_of(text) is some(remark)
       and remark.bytes.decode_char(0) is some((first, _))
       and (unicode.is_letter(first) or unicode.is_digit(first))
       and remark.cut(':').1 is some(rest) {
     every plane: Plane? { not grammar.has_measurement(Tokens(rest, 1), options, plane) }
   }
 
-  // An entry is written out between its label and its comment, with a flag for each miss.
-  claim if is_parsed
-      and comment_passes
-      and notation.parse(written, entry_column, options, in_reach) returns parsed {
-    verdict = reach.check(parsed, name, above, options.tolerance)
-    succeeds
-      and result.text == with_shorthand(line, parsed.written(options.declination))
-      and result.flags == verdict.flags
-      and result.unchecked == verdict.unchecked
-      and result.replaces_rake == parsed.lineations.any(noted => noted.is_rake)
-      and result.effect == verdict.effect
-  }
-
-  claim if is_blank and comment_passes {
-    succeeds and result.text == line and result.flags.is_empty()
-  }
-
-  claim if is_blank and comment_passes {
-    succeeds and result.effect == if line.has('#') { :keeps } else { :ends }
-  }
-
   claim if succeeds { not result.text.has('\n') }
-  claim if succeeds and result.text.starts_with("!") { line.starts_with("!") }
+  claim if succeeds and result.text.starts_with("!") { text.starts_with("!") }
 
-  (label, rest) = labels.split(plain_text(line, column))
-  (body, comment) = rest.cut('#')
-  if label.is_empty() and body.chars.all(char => char.is_space()) {
-    remark = comment else return Rewritten { text: line, effect: :ends }
-    comments.check(remark, column + body.char_count())
-    return Rewritten { text: line, effect: :keeps }
-  }
-
-  shorthand = body.trim_end()
-
-  // A label that passed as a name on its plane's line is still one below it.
-  continued = reach.continued(label, above)
-  if continued is none { labels.check(label, column, shorthand) }
-  entry = notation.parse(shorthand, column + label.char_count(), options, continued?.plane)
-  var text = entry.written(options.declination)
-  if not label.is_empty() { text = "{label} {text}" }
-  if comment is some(remark) {
-    comments.check(remark, column + label.char_count() + body.char_count())
-    text.add("  #{remark}")
-  }
-
-  verdict = reach.check(entry, label, above, options.tolerance)
-  Rewritten {
-    text: text.into_bytes(),
-    flags: verdict.flags,
-    unchecked: verdict.unchecked,
-    replaces_rake: entry.lineations.any(noted => noted.is_rake),
-    effect: verdict.effect,
-  }
+  note = notes.split(text, column)
+  entry = read_entry(note, options, above)
+  if note.comment is some(comment) { comments.check(comment.text, comment.column) }
+  if entry is some(measured) { return rewrite_entry(note, measured, options, above) }
+  Rewritten { text, effect: if note.comment is none { :ends } else { :keeps } }
 }
 
 pub fn rewrite(line: [u8], options: Options = Options {}, above: PlaneAbove? = none) -> Rewritten {
@@ -237,7 +190,7 @@ pub proof fn correcting_changes_no_verdict(
   }
 
   if is_utf8(note) {
-    in_reach = reach.continued(label_of(note), above)?.plane
-    option_lemmas.declination_changes_no_meaning(tokens_of(note, column), options, in_reach)
+    continued = reach.continued(label_of(note), above)?.plane
+    option_lemmas.declination_changes_no_meaning(tokens_of(note, column), options, continued)
   }
 }
