@@ -10,7 +10,7 @@ import ./flags { Flag }
 import ./notebook
 import ./options { Options, default_tolerance }
 import ./reach { PlaneAbove }
-import ./unchecked { Unchecked }
+import ./tallies { Tally, mending_warning }
 
 // Rewrites geologists' notes on planes and lineations in one convention, and flags impossible ones.
 data Arguments {
@@ -29,17 +29,7 @@ fn Arguments.options(self) -> Options {
   Options { tolerance: @tolerance, right_hand: @right_hand, declination: @declination }
 }
 
-data Tally {
-  lines: Int = 0,
-  flagged: Int = 0,
-  unchecked: Unchecked = Unchecked(),
-  replaced_rake: Bool = false,
-}
-
 const byte_order_mark = "\u{feff}"
-
-// A rake that's become an L no longer follows its plane if that's mended in the output.
-const mending_warning = "outcrop: rakes are now L lines, so mend planes in your original notes"
 
 fn source_name(file: cli.FileOrDash?) -> Text {
   if file is some(named) and named.path() is not none {
@@ -63,8 +53,9 @@ fn print_flags(name: Str, line_number: Int, found: [Flag]) {
   }
 }
 
-// The claims below can name this, but not `add`.
-fn write_line(text: [u8], add: fn([u8]) fails io.Error) {
+fn write_line(line_number: Int, text: [u8], add: fn([u8]) fails io.Error) {
+  // A second run drops a byte-order mark from the start, and that mustn't be part of a label.
+  if line_number == 1 and text.starts_with(byte_order_mark) { add(byte_order_mark) }
   add(text)
   add("\n")
 }
@@ -80,8 +71,9 @@ spec fn has_replaced_rake() -> Bool {
 
 fn convert_lines(file: cli.FileOrDash?, options: Options, add: fn([u8]) fails io.Error) -> Tally {
   // Each line is rewritten, written and reported once, in that order and under its own number.
-  claim before write_line(text, _) {
-    write_line.calls.size + 1 == notebook.rewrite.calls.size
+  claim before write_line(line_number, text, _) {
+    line_number == notebook.rewrite.calls.size
+      and write_line.calls.size + 1 == line_number
       and last notebook.rewrite returned latest
       and text == latest.text
   }
@@ -112,21 +104,15 @@ fn convert_lines(file: cli.FileOrDash?, options: Options, add: fn([u8]) fails io
   }
 
   name = source_name(file)
-  var tally = Tally {}, above: PlaneAbove? = none
+  var tally = Tally(), above: PlaneAbove? = none
   io.reader_or_stdin(file?.path()).each_line(line => {
     claim if succeeds {
       any notebook.rewrite(line: given) returned _ { given == line }
     }
 
-    tally.lines += 1
     rewritten = notebook.rewrite(line, options, above)
-
-    // A second run drops a byte-order mark from the start, and that mustn't be part of a label.
-    if tally.lines == 1 and rewritten.text.starts_with(byte_order_mark) { add(byte_order_mark) }
-    write_line(rewritten.text, add)
-    tally.unchecked.add(tally.lines, rewritten.unchecked)
-    if rewritten.replaces_rake { tally.replaced_rake = true }
-    if not rewritten.flags.is_empty() { tally.flagged += 1 }
+    tally.add(rewritten)
+    write_line(tally.lines, rewritten.text, add)
     print_flags(name, tally.lines, rewritten.flags)
     above = reach.after_line(above, rewritten.effect, tally.lines)
   })
@@ -135,7 +121,7 @@ fn convert_lines(file: cli.FileOrDash?, options: Options, add: fn([u8]) fails io
 }
 
 fn convert_notes(arguments: Arguments) -> Tally {
-  var tally = Tally {}
+  var tally = Tally()
   io.with_stdout(add => {
     tally = convert_lines(arguments.file, arguments.options(), add)
   })
@@ -171,9 +157,6 @@ fn main() -> u8 {
 
   arguments = cli.read<Arguments>("outcrop") catch e { return cli.report(e) }
   tally = convert_notes(arguments) catch e { return io.report(2, "outcrop: {e}") }
-  if tally.unchecked.message() is some(message) { io.print_error("outcrop: {message}") }
-  if tally.flagged == 0 { return 0 }
-  io.print_error("outcrop: {tally.flagged.with_noun("line", "lines")} flagged")
-  if tally.replaced_rake { io.print_error(mending_warning) }
-  1
+  for message in tally.closing_messages() { io.print_error(message) }
+  if tally.flagged == 0 { 0 } else { 1 }
 }
