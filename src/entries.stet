@@ -52,8 +52,14 @@ pub fn Entry.written(self, declination: Declination?) -> Text {
 
   claim not result.has('\n')
 
-  var parts = List<Text>()
-  if @plane is some(plane) { parts.push(plane.written(declination)) }
-  for noted in @lineations { parts.push(noted.lineation.written(declination)) }
-  parts.join(" ")
+  var text = if @plane is some(plane) { plane.written(declination) } else { "" }
+  for noted in @lineations {
+    if text.is_empty() {
+      text = noted.lineation.written(declination)
+    } else {
+      text.add(" {noted.lineation.written(declination)}")
+    }
+  }
+
+  text
 }

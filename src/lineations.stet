@@ -19,7 +19,8 @@ pub fn Lineation.new(trend: Bearing, plunge: Acute) -> Lineation {
 }
 
 // The output convention: L, bearing and then plunge, as in L 120 45. `suffix` follows the bearing.
-fn Lineation.spelled(self, suffix: Str) -> Text {
+// It's inline so that an empty one costs nothing.
+inline fn Lineation.spelled(self, suffix: Str) -> Text {
   "L {angles.written(@trend, 3)}{suffix} {angles.written(@plunge, 2)}"
 }
 

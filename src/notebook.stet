@@ -35,8 +35,9 @@ const mark_chars = ascii_set("! \t")
 spec fn margin(line: [u8]) -> Int { line.trim_end().skip(0, ascii_set("! \t")) }
 spec fn note_of(line: [u8]) -> [u8] { line.trim_end()[margin(line)..] }
 
-// Checks a note's label, and then parses its shorthand. Returns none if it has no entry.
-fn read_entry(note: Note, options: Options, above: PlaneAbove?) -> Entry? {
+// Checks a note's label, and then parses its shorthand. Returns none if it has no entry. It's
+// inline because a call would slow every line, even a comment.
+inline fn read_entry(note: Note, options: Options, above: PlaneAbove?) -> Entry? {
   spec is_repeated = above is some(stated) and note.label == stated.label
   spec continued = reach.continued(note.label, above)?.plane
   claim if not note.has_entry {
