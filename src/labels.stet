@@ -45,8 +45,8 @@ pub fn split(note: Str) -> (Str, Str) {
     if has_label { note.find(':') == result.0.size - 1 } else { result.0.is_empty() }
   }
 
-  if quoted_size(note) is some(size) { return (note[..size], note[size..]) }
   colon = note.find(':') else return ("", note)
+  if quoted_size(note) is some(size) { return (note[..size], note[size..]) }
   if note[..colon].find('#') is some(hash) and not numbers_station(note[..hash], note[hash + 1..]) {
     return ("", note)
   }
